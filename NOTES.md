@@ -1,0 +1,21 @@
+# Notes
+
+## Open questions about the spec
+- **Do "a is better than b" and "a is tied with b" agree on anything?** We say no, and the agreement leaves that pair incomparable. Keeping "a is better" would put words in the second ranking's mouth.
+- **What becomes of a tie that the tie-breaker has no view on?** It stays a tie if the tie-breaker has neither item. If it has just one of them, or finds them incomparable, they become incomparable. They can't always stay tied: if a, b and c are tied and the tie-breaker only says that a beats c, then b can't be tied with both.
+- **What is a product?** The spec only names it. We rank pairs, and one pair beats another if it's better in one part and at least tied in the other.
+- **Which distance?** We count the facts "a is at least as good as b" that just one of the rankings holds. For rankings of the same items with no gaps, that's Kemeny's distance.
+
+## Rules that must always hold
+1. Every ranking is transitive: if I like a at least as much as b, and b at least as much as c, then I like a at least as much as c, and strictly so if either step was strict.
+2. A ranking holds all that I stated and all that follows from it, and nothing else. Having no view is never reported as a tie.
+3. Breaking ties never reverses or drops a strict preference, and never fills a gap.
+4. A merge keeps every preference and every tie of both rankings. If it can't, it's refused, with a real circle of their statements.
+5. An agreement says nothing that either ranking doesn't say.
+6. Nothing beats a best item, and no item is in a tier above one that beats it.
+7. The fewest statements give the same ranking back, and none of them can be spared.
+
+## Other rules
+- Lists of items come in the order in which the ranking first met them.
+- Stating that an item is tied with itself only adds the item. Stating that it's better than itself is a circle of one statement.
+- If there are several circles, just one is reported. No item is passed twice in it, so each of its statements is needed for that contradiction.
