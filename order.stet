@@ -1,0 +1,64 @@
+// The strict preferences among a ranking's groups of tied items. It knows nothing of the items.
+
+import bitset { BitSet }
+import ./verdict { Verdict }
+
+// Groups are numbered from 0, and a group only beats groups with lower numbers, so there can't be a
+// circle. below[group] has every group that it beats, whether that was stated or is implied.
+pub type Order { below: List<BitSet> = [] }
+  claim every group, beaten in @below {
+    every other: Int {
+      if beaten.has(other) { 0 <= other < group }
+    }
+  }
+
+  claim every a: Int, b: Int, c: Int {
+    if beats(@below, a, b) and beats(@below, b, c) { beats(@below, a, c) }
+  }
+
+fn beats(below: [BitSet], a: Int, b: Int) -> Bool { 0 <= b < a < below.size and below[a].has(b) }
+
+pub fn Order.new() -> Order { Order {} }
+
+pub fn Order.size(self) -> Size { @below.size }
+
+// A number that isn't a group neither beats nor is beaten.
+pub fn Order.beats(self, a: Int, b: Int) -> Bool { beats(@below, a, b) }
+
+pub fn Order.compare(self, a: Int, b: Int) -> Verdict {
+  if a == b {
+    :tied
+  } else if @beats(a, b) {
+    :better
+  } else if @beats(b, a) {
+    :worse
+  } else {
+    :incomparable
+  }
+}
+
+// Adds a group that beats the given ones, and so all that they beat.
+pub fn Order.push(edit self, lower: [Size]) {
+  require lower.all(group => group < @size())
+
+  claim @size() == (old self).size() + 1
+  claim every a: Int, b: Int {
+    if a < (old self).size() { @beats(a, b) == (old self).beats(a, b) }
+  }
+
+  claim every b: Int {
+    @beats((old self).size(), b) == lower.any(group => group == b or (old self).beats(group, b))
+  }
+
+  var beaten = BitSet.new()
+  for at, group in lower {
+    invariant every b: Int {
+      beaten.has(b) == lower[..at].any(done => done == b or @beats(done, b))
+    }
+
+    // If the group is there already, then so is all that it beats.
+    if beaten.add(group) { beaten.add_all(@below[group]) }
+  }
+
+  @below.push(beaten)
+}

@@ -1,0 +1,15 @@
+// What a ranking can say about two items.
+
+// How one item compares with another. Tied items are equally good, so whatever beats one beats the
+// other. Incomparable items are those on which there's no view.
+pub type Verdict = better | worse | tied | incomparable
+
+// Returns the verdict on the same two items, taken the other way round.
+pub fn Verdict.reversed(self) -> Verdict {
+  match self {
+    :better => :worse
+    :worse => :better
+    :tied => :tied
+    :incomparable => :incomparable
+  }
+}
