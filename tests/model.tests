@@ -1,0 +1,82 @@
+// A slow, plain ranking that's written from the spec's words, and the inputs to compare it on.
+
+import preferences { Ranking, Statement, Verdict }
+
+// With so few items, generated statements often chain up, tie or go round in a circle.
+pub type Item = Int where 0 <= it <= 6
+
+// A fact (a, b) says that a is at least as good as b. Each item has that fact with itself.
+pub data Model { facts: Set<(Item, Item)> }
+
+pub fn model_of(statements: [Statement<Item>], items: [Item] = []) -> Model {
+  var facts = Set.of(items.map(item => (item, item)))
+  for each in statements {
+    match each {
+      :better(a, b) => facts.extend([(a, a), (b, b), (a, b)])
+      :tied(a, b) => facts.extend([(a, a), (b, b), (a, b), (b, a)])
+    }
+  }
+
+  for via in all_items() {
+    for (a, b) in all_pairs() {
+      if facts.has((a, via)) and facts.has((via, b)) { facts.add((a, b)) }
+    }
+  }
+
+  Model { facts }
+}
+
+pub fn Model.has(self, item: Item) -> Bool { @facts.has((item, item)) }
+
+pub fn Model.compare(self, a: Item, b: Item) -> Verdict? {
+  if not (@has(a) and @has(b)) { return none }
+  match (@facts.has((a, b)), @facts.has((b, a))) {
+    (true, true) => :tied
+    (true, false) => :better
+    (false, true) => :worse
+    (false, false) => :incomparable
+  }
+}
+
+pub fn is_consistent(statements: [Statement<Item>]) -> Bool {
+  model = model_of(statements)
+  not statements.any(each => each is :better(a, b) and model.facts.has((b, a)))
+}
+
+// What one person said, which may contradict itself, and some items that they were shown.
+pub data Person { said: List<Statement<Item>>, shown: List<Item> }
+
+// Leaves out each statement that contradicts the ones before it.
+pub fn Person.statements(self) -> List<Statement<Item>> {
+  var kept = List<Statement<Item>>()
+  for each in @said {
+    if is_consistent(kept + [each]) { kept.push(each) }
+  }
+
+  kept
+}
+
+pub fn Person.model(self) -> Model { model_of(@statements(), @shown) }
+
+pub fn Person.ranking(self) -> Ranking<Item> { Ranking.of(@statements(), @shown) }
+
+pub fn all_items() -> List<Item> { [0, 1, 2, 3, 4, 5, 6] }
+
+pub fn all_pairs() -> List<(Item, Item)> { all_items().flat_map(a => all_items().map(b => (a, b))) }
+
+pub fn expect_same(ranking: Ranking<Item>, model: Model) {
+  for (a, b) in all_pairs() { expect ranking.compare(a, b) == model.compare(a, b) }
+}
+
+// Whether someone said this, counting a tie either way round.
+pub fn was_said(statement: Statement<Item>, said: [Statement<Item>]) -> Bool {
+  said.has(statement) or (statement is :tied(a, b) and said.has(:tied(b, a)))
+}
+
+pub fn expect_circle(circle: [Statement<Item>]) {
+  expect circle.first() is some(:better(_, _))
+  for at, each in circle { expect each.right() == circle[(at + 1) % circle.size].left() }
+
+  expect not is_consistent(circle)
+  for at in 0..circle.size { expect is_consistent(circle[..at] + circle[at + 1..]) }
+}

@@ -1,0 +1,66 @@
+import preferences { Contradiction, Ranking, Statement }
+import ./model { Item, Person, expect_circle, expect_same, is_consistent, was_said }
+
+test "a ranking holds what its statements imply" {
+  drinks =
+    Ranking<Text>.of([:better("tea", "juice"), :tied("juice", "milk"), :better("milk", "cola")])
+  expect drinks.prefers("tea", "cola") and drinks.prefers("tea", "milk")
+  expect drinks.compare("cola", "juice") == :worse
+  expect drinks.items() == ["tea", "juice", "milk", "cola"]
+}
+
+test "a tie, a gap and an unknown item are three different answers" {
+  drinks = Ranking<Text>.of([:tied("tea", "coffee")], items: ["water"])
+  expect drinks.compare("coffee", "tea") == :tied and drinks.ties("coffee", "tea")
+  expect drinks.compare("tea", "water") == :incomparable and not drinks.ties("tea", "water")
+  expect drinks.compare("tea", "wine") is none and not drinks.ties("wine", "wine")
+  expect drinks.size() == 3 and drinks.has("water") and not drinks.has("wine")
+}
+
+data Flight { airline: Text, number: Int }
+
+test "items can be records" {
+  early = Flight { airline: "AB", number: 1 }
+  late = Flight { airline: "AB", number: 2 }
+  expect Ranking<Flight>.of([:better(late, early)]).prefers(late, early)
+}
+
+test "a circle has just the statements that are responsible" {
+  expect Ranking<Int>.of([
+    :better(9, 1),
+    :better(1, 2),
+    :tied(3, 2),
+    :better(3, 8),
+    :better(3, 1),
+  ]) fails Contradiction { circle: [:better(1, 2), :tied(2, 3), :better(3, 1)] }
+}
+
+test "an item can be tied with itself, but can't beat itself" {
+  expect Ranking<Int>.of([:tied(1, 1)]).items() == [1]
+  expect Ranking<Int>.of([:better(1, 1)]) fails Contradiction { circle: [:better(1, 1)] }
+}
+
+test "a contradiction reads as a sentence" {
+  _ = Ranking<Text>.of([:better("a", "b"), :tied("a", "b")]) catch refusal {
+    expect "{refusal}" == "these statements go round in a circle: a > b, b ~ a"
+    return
+  }
+
+  expect false
+}
+
+test "a ranking holds what the model does, and no more" (person: Person) {
+  expect_same(person.ranking(), person.model())
+}
+
+test "only contradictions are refused, with a circle of what was said" (
+  said: List<Statement<Item>>,
+) {
+  _ = Ranking.of(said) catch refusal {
+    expect_circle(refusal.circle)
+    expect refusal.circle.all(each => was_said(each, said))
+    return
+  }
+
+  expect is_consistent(said)
+}
