@@ -1,7 +1,7 @@
 // The strict preferences among a ranking's groups of tied items. It knows nothing of the items.
 
 import bitset { BitSet }
-import ./verdict { Verdict }
+import ./verdict { Rule, Verdict }
 
 // Groups are numbered from 0, and a group only beats groups with lower numbers, so there can't be a
 // circle. below[group] has every group that it beats, whether that was stated or is implied.
@@ -61,4 +61,51 @@ pub fn Order.push(edit self, lower: [Size]) {
   }
 
   @below.push(beaten)
+}
+
+// A group of one order, and a group of another.
+pub type Pair = (Size, Size)
+
+// Returns the order that has a group for each pair, and compares them by the rule. No rule lets a
+// pair beat one that's sorted after it, so their positions serve as their numbers.
+pub fn Order.combined(first: Order, second: Order, rule: Rule, pairs: [Pair]) -> Order {
+  proved require every i in 0..pairs.size {
+    every j in 0..i { pairs[j] < pairs[i] }
+  }
+
+  claim result.size() == pairs.size
+  claim every i in 0..pairs.size {
+    every j in 0..pairs.size {
+      result.compare(i, j) == compare_pairs(first, second, rule, pairs[i], pairs[j])
+    }
+  }
+
+  var below = List<BitSet>()
+  for i, pair in pairs {
+    invariant below.size == i
+    invariant every a in 0..i {
+      every b: Int {
+        below[a].has(b)
+          == (0 <= b < a and compare_pairs(first, second, rule, pairs[a], pairs[b]) == :better)
+      }
+    }
+
+    var beaten = BitSet.new()
+    for j in 0..i {
+      invariant every b: Int {
+        beaten.has(b)
+          == (0 <= b < j and compare_pairs(first, second, rule, pair, pairs[b]) == :better)
+      }
+
+      if compare_pairs(first, second, rule, pair, pairs[j]) == :better { beaten.add(j) }
+    }
+
+    below.push(beaten)
+  }
+
+  Order { below }
+}
+
+pub fn compare_pairs(first: Order, second: Order, rule: Rule, a: Pair, b: Pair) -> Verdict {
+  rule.apply(first.compare(a.0, b.0), second.compare(a.1, b.1))
 }

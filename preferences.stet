@@ -3,9 +3,9 @@
 pub module
 
 import ./inference
-import ./order { Order }
+import ./order { Order, Pair, compare_pairs }
 import ./statement
-import ./verdict
+import ./verdict { Rule }
 
 // `:better(a, b)` says that a is strictly preferred to b, and `:tied(a, b)` that they're equally
 // good.
@@ -48,3 +48,69 @@ pub fn Ranking.prefers(self, a: T, b: T) -> Bool { @compare(a, b) == :better }
 
 // Whether a and b are equally good. Each of the ranking's items is tied with itself.
 pub fn Ranking.ties(self, a: T, b: T) -> Bool { @compare(a, b) == :tied }
+
+// Returns what two rankings agree on: the items that both have, and each preference or tie that
+// both hold. Every other pair is incomparable.
+pub fn Ranking.agreement(self, other: Ranking<T>) -> Ranking<T> {
+  claim every item: T { result.has(item) == (@has(item) and other.has(item)) }
+  claim every a: T, b: T {
+    result.prefers(a, b) == (@prefers(a, b) and other.prefers(a, b))
+  }
+
+  claim every a: T, b: T { result.ties(a, b) == (@ties(a, b) and other.ties(a, b)) }
+
+  var places = Map<T, Pair>()
+  for item, _ in @groups {
+    invariant every key: T {
+      places.get(key) == if _rest.has(key) { none } else { @place_in_both(other, key) }
+    }
+
+    if @place_in_both(other, item) is some(place) { places[item] = place }
+  }
+
+  combined(@order, other.order, :agreement, places)
+}
+
+fn Ranking.place_in_both(self, other: Ranking<T>, item: T) -> Pair? {
+  (try @groups.get(item), try other.groups.get(item))
+}
+
+// Ranks items that each have a place in two orders, by applying the rule to what those say.
+fn combined<T: Key + Copy + Owned>(
+  first: Order,
+  second: Order,
+  rule: Rule,
+  places: Map<T, Pair>,
+) -> Ranking<T> {
+  claim every item: T { result.has(item) == places.has(item) }
+  claim every a: T, b: T {
+    if places.get(a) is some(x) and places.get(b) is some(y) {
+      result.compare(a, b) == compare_pairs(first, second, rule, x, y)
+    }
+  }
+
+  var pairs = places.values()
+  pairs.sort()
+  pairs.dedup()
+
+  var groups = Map<T, Size>()
+  for item, place in places {
+    invariant every key: T { groups.has(key) == (places.has(key) and not _rest.has(key)) }
+    invariant every key, group in groups { group < pairs.size and places.get(key) == pairs[group] }
+
+    groups[item] = position_of(place, pairs)
+  }
+
+  Ranking { groups, order: Order.combined(first, second, rule, pairs) }
+}
+
+fn position_of(place: Pair, pairs: [Pair]) -> Size {
+  proved require pairs.has(place),
+    every i in 0..pairs.size {
+      every j in 0..i { pairs[j] < pairs[i] }
+    }
+
+  claim result < pairs.size and pairs[result] == place
+
+  pairs.partition_point(pair => pair < place)
+}

@@ -13,3 +13,12 @@ pub fn Verdict.reversed(self) -> Verdict {
     :incomparable => :incomparable
   }
 }
+
+// A way to make one verdict out of two.
+pub type Rule = agreement
+
+pub fn Rule.apply(self, first: Verdict, second: Verdict) -> Verdict {
+  match self {
+    :agreement => if first == second { first } else { :incomparable }
+  }
+}
