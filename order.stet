@@ -63,8 +63,11 @@ pub fn Order.push(edit self, lower: [Size]) {
   @below.push(beaten)
 }
 
+// Stands for the group of an item that a ranking doesn't have.
+pub const no_group = -1
+
 // A group of one order, and a group of another.
-pub type Pair = (Size, Size)
+pub type Pair = (Int, Int)
 
 // Returns the order that has a group for each pair, and compares them by the rule. No rule lets a
 // pair beat one that's sorted after it, so their positions serve as their numbers.

@@ -3,7 +3,7 @@
 pub module
 
 import ./inference
-import ./order { Order, Pair, compare_pairs }
+import ./order { Order, Pair, compare_pairs, no_group }
 import ./statement
 import ./verdict { Rule }
 
@@ -74,6 +74,39 @@ pub fn Ranking.agreement(self, other: Ranking<T>) -> Ranking<T> {
 fn Ranking.place_in_both(self, other: Ranking<T>, item: T) -> Pair? {
   (try @groups.get(item), try other.groups.get(item))
 }
+
+// Returns this ranking's items, with each pair that it ties compared as `tiebreaker` compares it. A
+// pair that's incomparable here stays so.
+//
+// A tie stands if `tiebreaker` has neither item. If it has just one of them, they become
+// incomparable, as they do if it has both and no view.
+pub fn Ranking.break_ties(self, tiebreaker: Ranking<T>) -> Ranking<T> {
+  claim every item: T { result.has(item) == @has(item) }
+  claim every a: T, b: T {
+    if @prefers(a, b) { result.prefers(a, b) and not result.prefers(b, a) }
+  }
+
+  claim every a: T, b: T {
+    result.compare(a, b)
+      == if @ties(a, b) and (tiebreaker.has(a) or tiebreaker.has(b)) {
+        some(tiebreaker.compare(a, b) else :incomparable)
+      } else {
+        @compare(a, b)
+      }
+  }
+
+  var places = Map<T, Pair>()
+  for item, group in @groups {
+    invariant every key: T { places.has(key) == (@has(key) and not _rest.has(key)) }
+    invariant every key, place in places { place == (@group_of(key), tiebreaker.group_of(key)) }
+
+    places[item] = (group, tiebreaker.group_of(item))
+  }
+
+  combined(@order, tiebreaker.order, :priority, places)
+}
+
+fn Ranking.group_of(self, item: T) -> Int { @groups.get(item) else no_group }
 
 // Ranks items that each have a place in two orders, by applying the rule to what those say.
 fn combined<T: Key + Copy + Owned>(

@@ -15,10 +15,11 @@ pub fn Verdict.reversed(self) -> Verdict {
 }
 
 // A way to make one verdict out of two.
-pub type Rule = agreement
+pub type Rule = agreement | priority
 
 pub fn Rule.apply(self, first: Verdict, second: Verdict) -> Verdict {
   match self {
     :agreement => if first == second { first } else { :incomparable }
+    :priority => if first == :tied { second } else { first }
   }
 }

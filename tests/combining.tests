@@ -1,5 +1,5 @@
 import preferences { Ranking }
-import ./model { Person, all_items, all_pairs }
+import ./model { Model, Person, all_items, all_pairs, expect_same }
 
 test "an agreement keeps what both imply, though neither stated it" {
   ann = Ranking<Text>.of([:better("a", "b"), :better("b", "z"), :tied("z", "y")])
@@ -27,4 +27,29 @@ test "an agreement has just the verdicts that both models give" (ann: Person, bo
     is_shared = first.compare(a, b) == second.compare(a, b)
     expect some(verdict) == if is_shared { first.compare(a, b) } else { :incomparable }
   }
+}
+
+test "a tie-breaker settles ties, and leaves preferences and gaps alone" {
+  taste = Ranking<Text>.of([:tied("a", "b"), :better("b", "c")], items: ["d"])
+  price =
+    Ranking<Text>.of([:better("d", "c"), :better("c", "b"), :better("b", "a"), :better("a", "e")])
+  both = taste.break_ties(price)
+  expect both.prefers("b", "a") and both.prefers("a", "c")
+  expect both.compare("d", "a") == :incomparable and not both.has("e")
+}
+
+test "a tie stands if the tie-breaker has neither item, and is a gap if it has one" {
+  taste = Ranking<Int>.of([:tied(1, 2), :tied(2, 3), :tied(3, 4)])
+  both = taste.break_ties(Ranking<Int>.of([:better(1, 2)]))
+  expect both.prefers(1, 2) and both.ties(3, 4)
+  expect both.compare(each(1, 2), each(3, 4)) == :incomparable
+}
+
+test "breaking ties does what the model does" (ann: Person, bob: Person) {
+  (first, second) = (ann.model(), bob.model())
+  facts = first.facts.filter(((a, b)) => {
+    not first.facts.has((b, a)) or second.facts.has((a, b)) or not (second.has(a) or second.has(b))
+  })
+
+  expect_same(ann.ranking().break_ties(bob.ranking()), Model { facts })
 }
