@@ -49,6 +49,9 @@ pub fn Ranking.prefers(self, a: T, b: T) -> Bool { @compare(a, b) == :better }
 // Whether a and b are equally good. Each of the ranking's items is tied with itself.
 pub fn Ranking.ties(self, a: T, b: T) -> Bool { @compare(a, b) == :tied }
 
+// Whether a is preferred to b, or tied with it.
+pub fn Ranking.is_at_least(self, a: T, b: T) -> Bool { @prefers(a, b) or @ties(a, b) }
+
 // Returns what two rankings agree on: the items that both have, and each preference or tie that
 // both hold. Every other pair is incomparable.
 pub fn Ranking.agreement(self, other: Ranking<T>) -> Ranking<T> {
@@ -107,6 +110,41 @@ pub fn Ranking.break_ties(self, tiebreaker: Ranking<T>) -> Ranking<T> {
 }
 
 fn Ranking.group_of(self, item: T) -> Int { @groups.get(item) else no_group }
+
+// Ranks every pair of an item from this ranking and one from `other`. A pair is at least as good as
+// another if both of its parts are, so two pairs that each win on one part are incomparable.
+pub fn Ranking.product<T: Key + Copy + Owned, U: Key + Copy + Owned>(
+  self,
+  other: Ranking<U>,
+) -> Ranking<(T, U)> {
+  claim every pair: (T, U) { result.has(pair) == (@has(pair.0) and other.has(pair.1)) }
+  claim every a: (T, U), b: (T, U) {
+    result.is_at_least(a, b) == (@is_at_least(a.0, b.0) and other.is_at_least(a.1, b.1))
+  }
+
+  var places = Map<(T, U), Pair>()
+  for item, group in @groups {
+    invariant every key: (T, U) {
+      places.has(key) == (@has(key.0) and not _rest.has(key.0) and other.has(key.1))
+    }
+
+    invariant every key, place in places { place == (@group_of(key.0), other.group_of(key.1)) }
+
+    spec before = places
+    for other_item, other_group in other.groups {
+      invariant every key: (T, U) {
+        places.has(key)
+          == (before.has(key) or (key.0 == item and other.has(key.1) and not _rest.has(key.1)))
+      }
+
+      invariant every key, place in places { place == (@group_of(key.0), other.group_of(key.1)) }
+
+      places[(item, other_item)] = (group, other_group)
+    }
+  }
+
+  combined(@order, other.order, :product, places)
+}
 
 // Ranks items that each have a place in two orders, by applying the rule to what those say.
 fn combined<T: Key + Copy + Owned>(

@@ -15,11 +15,15 @@ pub fn Verdict.reversed(self) -> Verdict {
 }
 
 // A way to make one verdict out of two.
-pub type Rule = agreement | priority
+pub type Rule = agreement | priority | product
 
 pub fn Rule.apply(self, first: Verdict, second: Verdict) -> Verdict {
   match self {
     :agreement => if first == second { first } else { :incomparable }
     :priority => if first == :tied { second } else { first }
+    :product => match (first, second) {
+      (:tied, verdict) | (verdict, :tied) => verdict
+      else => if first == second { first } else { :incomparable }
+    }
   }
 }

@@ -53,3 +53,24 @@ test "breaking ties does what the model does" (ann: Person, bob: Person) {
 
   expect_same(ann.ranking().break_ties(bob.ranking()), Model { facts })
 }
+
+test "a product ranks pairs, and has no view on a trade-off" {
+  cabins = Ranking<Text>.of([:better("window", "aisle"), :tied("aisle", "middle")])
+  stops = Ranking<Int>.of([:better(0, 1)])
+  trips = cabins.product(stops)
+  expect trips.size() == 6
+  expect trips.prefers(("window", 0), ("aisle", 0)) and trips.prefers(("middle", 0), ("aisle", 1))
+  expect trips.ties(("aisle", 1), ("middle", 1))
+  expect trips.compare(("window", 1), ("aisle", 0)) == :incomparable
+}
+
+test "a product has a fact where both models have one" (ann: Person, bob: Person) {
+  product = ann.ranking().product(bob.ranking())
+  (first, second) = (ann.model(), bob.model())
+  for a in all_pairs() {
+    for b in all_pairs() {
+      expect product.is_at_least(a, b)
+        == (first.facts.has((a.0, b.0)) and second.facts.has((a.1, b.1)))
+    }
+  }
+}
