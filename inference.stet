@@ -23,6 +23,10 @@ pub data Inferred<T: Key + Owned> { groups: Map<T, Size>, order: Order }
 
 // The statements may mention items that aren't listed.
 pub fn infer<T: Key + Copy + Owned>(items: [T], statements: [Statement<T>]) -> Inferred<T> {
+  claim if succeeds {
+    every _, group in result.groups { group < result.order.size() }
+  }
+
   var nodes = Set.of(items)
   for each in statements {
     nodes.add(each.left())
@@ -50,8 +54,17 @@ pub fn infer<T: Key + Copy + Owned>(items: [T], statements: [Statement<T>]) -> I
   }
 
   var order = Order.new(), groups = Map<T, Size>()
-  for beaten in lower { order.push(beaten) }
-  for node in 0..nodes.size { groups[nodes.key_at(node)] = labels[node] }
+  for group, beaten in lower {
+    invariant order.size() == group
+
+    order.push(beaten)
+  }
+
+  for node in 0..nodes.size {
+    invariant every _, group in groups { group < components.count }
+
+    groups[nodes.key_at(node)] = labels[node]
+  }
 
   Inferred { groups, order }
 }

@@ -112,3 +112,45 @@ pub fn Order.combined(first: Order, second: Order, rule: Rule, pairs: [Pair]) ->
 pub fn compare_pairs(first: Order, second: Order, rule: Rule, a: Pair, b: Pair) -> Verdict {
   rule.apply(first.compare(a.0, b.0), second.compare(a.1, b.1))
 }
+
+// Returns the order in which every group of upper beats every group of lower. Those of lower keep
+// their numbers, and those of upper come after them.
+pub fn Order.stacked(upper: Order, lower: Order) -> Order {
+  claim result.size() == upper.size() + lower.size()
+  claim every a in 0..result.size() {
+    every b: Int { result.beats(a, b) == beats_when_stacked(upper, lower, a, b) }
+  }
+
+  var below = copy lower.below
+  everything_lower = BitSet.new().complement(lower.size())
+  for group, upper_beaten in upper.below {
+    invariant below.size == lower.size() + group
+    invariant every a in 0..below.size {
+      every b: Int { below[a].has(b) == beats_when_stacked(upper, lower, a, b) }
+    }
+
+    var beaten = copy everything_lower
+    for other in 0..group {
+      invariant every b: Int {
+        beaten.has(b)
+          == (b < lower.size() + other and beats_when_stacked(upper, lower, below.size, b))
+      }
+
+      if upper_beaten.has(other) { beaten.add(lower.size() + other) }
+    }
+
+    below.push(beaten)
+  }
+
+  Order { below }
+}
+
+pub spec fn beats_when_stacked(upper: Order, lower: Order, a: Int, b: Int) -> Bool {
+  offset = lower.size()
+  if a < offset {
+    lower.beats(a, b)
+  } else {
+    0 <= b < a
+      and (b < offset or (a - offset < upper.size() and upper.beats(a - offset, b - offset)))
+  }
+}

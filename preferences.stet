@@ -17,12 +17,22 @@ pub type Verdict = verdict.Verdict
 // Why a list of statements was refused. Its `circle` has the ones that are responsible.
 pub type Contradiction<T> = inference.Contradiction<T>
 
+// Why two rankings can't be stacked: these items are in both, and would be better than themselves.
+pub data Overlap<T> { items: List<T> }
+
+Overlap<T: Shown> is Shown {
+  fn text(self) -> Text {
+    "these items can't be stacked above themselves: {@items.map(item => "{item}").join(", ")}"
+  }
+}
+
 // Some items, and all that's known about which are preferred. No call changes a ranking.
 pub type Ranking<T: Key + Copy + Owned> {
   // Items are tied exactly when they're in the same group.
   groups: Map<T, Size>,
   order: Order,
 }
+  claim every _, group in @groups { group < @order.size() }
 
 // Returns the ranking that holds these statements and all that they imply. It has the items that
 // they mention, and any others in `items`, on which it has no view.
@@ -110,6 +120,52 @@ pub fn Ranking.break_ties(self, tiebreaker: Ranking<T>) -> Ranking<T> {
 }
 
 fn Ranking.group_of(self, item: T) -> Int { @groups.get(item) else no_group }
+
+// Returns the items of both rankings, with each of this one's preferred to each of `lower`'s.
+pub fn Ranking.stack_above(self, lower: Ranking<T>) -> Ranking<T> fails Overlap<T> {
+  claim fails == any item in @items() { lower.has(item) }
+  claim if succeeds {
+    every item: T { result.has(item) == (@has(item) or lower.has(item)) }
+  }
+
+  claim if succeeds {
+    every a: T, b: T {
+      (if @has(a) and lower.has(b) { result.prefers(a, b) })
+        and (if @has(a) and @has(b) { result.compare(a, b) == @compare(a, b) })
+        and (if lower.has(a) and lower.has(b) { result.compare(a, b) == lower.compare(a, b) })
+    }
+  }
+
+  shared_items = @items().filter(item => lower.has(item))
+  if not shared_items.is_empty() { fail Overlap { items: shared_items } }
+
+  var groups = Map<T, Size>()
+  put_shifted(edit groups, @groups, lower.order.size())
+  put_shifted(edit groups, lower.groups, 0)
+  Ranking { groups, order: Order.stacked(@order, lower.order) }
+}
+
+fn put_shifted<T: Key + Copy + Owned>(edit groups: Map<T, Size>, more: Map<T, Size>, offset: Size) {
+  claim every item: T {
+    if more.get(item) is some(group) {
+      groups.get(item) is some(shifted) and shifted == group + offset
+    } else {
+      groups.get(item) == (old groups).get(item)
+    }
+  }
+
+  for item, group in more {
+    invariant every key: T {
+      if more.get(key) is some(done) and not _rest.has(key) {
+        groups.get(key) is some(shifted) and shifted == done + offset
+      } else {
+        groups.get(key) == (old groups).get(key)
+      }
+    }
+
+    groups[item] = group + offset
+  }
+}
 
 // Ranks every pair of an item from this ranking and one from `other`. A pair is at least as good as
 // another if both of its parts are, so two pairs that each win on one part are incomparable.

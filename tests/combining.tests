@@ -1,5 +1,5 @@
-import preferences { Ranking }
-import ./model { Model, Person, all_items, all_pairs, expect_same }
+import preferences { Overlap, Ranking }
+import ./model { Item, Model, Person, all_items, all_pairs, expect_same }
 
 test "an agreement keeps what both imply, though neither stated it" {
   ann = Ranking<Text>.of([:better("a", "b"), :better("b", "z"), :tied("z", "y")])
@@ -73,4 +73,34 @@ test "a product has a fact where both models have one" (ann: Person, bob: Person
         == (first.facts.has((a.0, b.0)) and second.facts.has((a.1, b.1)))
     }
   }
+}
+
+test "a stack puts all of one ranking above all of another, and keeps their gaps" {
+  fruit = Ranking<Text>.of([:better("fig", "plum")], items: ["pear"])
+  nuts = Ranking<Text>.of([:tied("pecan", "cashew")])
+  snacks = fruit.stack_above(nuts)
+  expect snacks.items() == ["pear", "fig", "plum", "pecan", "cashew"]
+  expect snacks.prefers(each("pear", "fig", "plum"), each("pecan", "cashew"))
+  expect snacks.compare("pear", "plum") == :incomparable and snacks.ties("pecan", "cashew")
+}
+
+test "a stack is refused with the items that both rankings have" {
+  upper = Ranking<Int>.of([:better(1, 2), :better(2, 3)])
+  lower = Ranking<Int>.of([:better(3, 4), :tied(4, 1)])
+  _ = upper.stack_above(lower) catch refusal {
+    expect refusal == Overlap { items: [1, 3] }
+    expect "{refusal}" == "these items can't be stacked above themselves: 1, 3"
+    return
+  }
+
+  expect false
+}
+
+test "a stack does what the model does" (ann: Person, bob: Person, split: Item) {
+  upper = ann.about(item => item < split)
+  lower = bob.about(item => item >= split)
+  (first, second) = (upper.model(), lower.model())
+  var facts = first.facts.union(second.facts)
+  facts.extend(all_pairs().filter(((a, b)) => first.has(a) and second.has(b)))
+  expect_same(upper.ranking().stack_above(lower.ranking()), Model { facts })
 }

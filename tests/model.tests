@@ -56,6 +56,13 @@ pub fn Person.statements(self) -> List<Statement<Item>> {
   kept
 }
 
+pub fn Person.about(self, keep: fn(Item) -> Bool) -> Person {
+  Person {
+    said: @said.filter(each => keep(each.left()) and keep(each.right())),
+    shown: @shown.filter(keep),
+  }
+}
+
 pub fn Person.model(self) -> Model { model_of(@statements(), @shown) }
 
 pub fn Person.ranking(self) -> Ranking<Item> { Ranking.of(@statements(), @shown) }
