@@ -63,6 +63,49 @@ pub fn Order.push(edit self, lower: [Size]) {
   @below.push(beaten)
 }
 
+// Returns the groups that are beaten by any of these.
+pub fn Order.beaten_by(self, groups: [Size]) -> BitSet {
+  proved require groups.all(group => group < @size())
+
+  claim every b: Int { result.has(b) == groups.any(group => @beats(group, b)) }
+
+  var beaten = BitSet.new()
+  for at, group in groups {
+    invariant every b: Int { beaten.has(b) == groups[..at].any(done => @beats(done, b)) }
+
+    beaten.add_all(@below[group])
+  }
+
+  beaten
+}
+
+// Returns, for each group, the number of steps in the longest chain that leads down to it.
+pub fn Order.depths(self) -> List<Size> {
+  claim result.size == @size()
+  claim every a: Int, b: Int {
+    if @beats(a, b) { result[a] < result[b] }
+  }
+
+  var depths = List<Size>.filled(@size(), 0)
+  for group in reverse 0..@size() {
+    invariant depths.size == @size()
+    invariant every a: Int, b: Int {
+      if a >= group and @beats(a, b) { depths[a] < depths[b] }
+    }
+
+    for other in 0..group {
+      invariant depths.size == @size()
+      invariant every a: Int, b: Int {
+        if (a > group or (a == group and b < other)) and @beats(a, b) { depths[a] < depths[b] }
+      }
+
+      if @beats(group, other) { depths[other] = max(depths[other], depths[group] + 1) }
+    }
+  }
+
+  depths
+}
+
 // Stands for the group of an item that a ranking doesn't have.
 pub const no_group = -1
 

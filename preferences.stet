@@ -62,6 +62,55 @@ pub fn Ranking.ties(self, a: T, b: T) -> Bool { @compare(a, b) == :tied }
 // Whether a is preferred to b, or tied with it.
 pub fn Ranking.is_at_least(self, a: T, b: T) -> Bool { @prefers(a, b) or @ties(a, b) }
 
+// Returns the items that nothing is preferred to. Any two of them are tied or incomparable.
+pub fn Ranking.best(self) -> List<T> {
+  claim every item: T {
+    result.has(item) == (@has(item) and not any other in @items() { @prefers(other, item) })
+  }
+
+  beaten = @order.beaten_by(@groups.values())
+  @items().filter(item => not beaten.has(@groups[item]))
+}
+
+// Returns the best items, then the best of the rest, and so on. Sharing a tier doesn't make two
+// items tied, and an item needn't beat everything in the tiers after its own.
+pub fn Ranking.tiers(self) -> List<List<T>> {
+  claim every item in @items() {
+    any tier in result { tier.has(item) }
+  }
+
+  claim every i, upper in result {
+    every j, lower in result {
+      every a in upper {
+        every b in lower {
+          if @prefers(a, b) { i < j }
+        }
+      }
+    }
+  }
+
+  depths = @order.depths()
+  deepest = depths.max() else return []
+  var tiers = List.filled(deepest + 1, List<T>())
+  for item, group in @groups {
+    invariant tiers.size == deepest + 1
+    invariant every i, tier in tiers {
+      every a in tier { @has(a) and depths[@groups[a]] == i }
+    }
+
+    invariant every key, done in @groups { _rest.has(key) or tiers[depths[done]].has(key) }
+
+    tiers[depths[group]].push(item)
+  }
+
+  tiers
+}
+
+// Returns the items in groups, such that two are tied exactly when they're in the same one.
+pub fn Ranking.tied_groups(self) -> List<List<T>> {
+  @items().group_by(item => @groups[item]).values()
+}
+
 // Returns what two rankings agree on: the items that both have, and each preference or tie that
 // both hold. Every other pair is incomparable.
 pub fn Ranking.agreement(self, other: Ranking<T>) -> Ranking<T> {

@@ -1,0 +1,38 @@
+import preferences { Ranking }
+import ./model { Item, Person, all_pairs }
+
+test "an item's tier is set by the longest chain above it" {
+  ranking = Ranking<Text>.of(
+    [:better("a", "d"), :better("a", "b"), :better("b", "d"), :tied("b", "c"), :better("e", "d")],
+    items: ["f"],
+  )
+
+  expect ranking.best() == ["f", "a", "e"]
+  expect ranking.tiers() == [["f", "a", "e"], ["b", "c"], ["d"]]
+  expect ranking.tied_groups() == [["f"], ["a"], ["d"], ["b", "c"], ["e"]]
+}
+
+test "an empty ranking has no best items and no tiers" {
+  empty = Ranking<Int>.of([])
+  expect empty.best().is_empty() and empty.tiers().is_empty() and empty.tied_groups().is_empty()
+}
+
+test "each tier is the best of what's left" (person: Person) {
+  (ranking, model) = (person.ranking(), person.model())
+  var left = ranking.items(), tiers = List<List<Item>>()
+  while not left.is_empty() {
+    best = left.filter(item => not left.any(other => model.compare(other, item) == :better))
+    left.retain(item => not best.has(item))
+    tiers.push(best)
+  }
+
+  expect ranking.tiers() == tiers
+  expect ranking.best() == tiers.first_items(1).flat_map(tier => tier)
+}
+
+test "items share a group exactly when they're tied" (person: Person) {
+  (groups, model) = (person.ranking().tied_groups(), person.model())
+  for (a, b) in all_pairs() {
+    expect groups.count(group => group.has(a) and group.has(b)) == Int(model.compare(a, b) == :tied)
+  }
+}
