@@ -79,6 +79,39 @@ pub fn Order.beaten_by(self, groups: [Size]) -> BitSet {
   beaten
 }
 
+// Returns the groups that this one beats with no other in between.
+pub fn Order.just_below(self, group: Size) -> List<Size> {
+  proved require group < @size()
+
+  claim every b: Int {
+    @beats(group, b) == result.any(next => next == b or @beats(next, b))
+  }
+
+  claim every a in result {
+    every b in result { not @beats(a, b) }
+  }
+
+  // Going down, a group that's in between is always met before the ones that it beats.
+  var nearest = List<Size>(), implied = BitSet.new()
+  for other in reverse 0..group {
+    invariant every next in nearest {
+      next >= other and @beats(group, next) and not implied.has(next)
+    }
+
+    invariant every b: Int { implied.has(b) == nearest.any(next => @beats(next, b)) }
+    invariant every b in other..group {
+      if @beats(group, b) { implied.has(b) or nearest.has(b) }
+    }
+
+    if @beats(group, other) and not implied.has(other) {
+      nearest.push(other)
+      implied.add_all(@below[other])
+    }
+  }
+
+  nearest
+}
+
 // Returns, for each group, the number of steps in the longest chain that leads down to it.
 pub fn Order.depths(self) -> List<Size> {
   claim result.size == @size()

@@ -62,6 +62,14 @@ pub fn Ranking.ties(self, a: T, b: T) -> Bool { @compare(a, b) == :tied }
 // Whether a is preferred to b, or tied with it.
 pub fn Ranking.is_at_least(self, a: T, b: T) -> Bool { @prefers(a, b) or @ties(a, b) }
 
+// Whether the statement was made, or follows from those that were.
+pub fn Ranking.holds(self, said: Statement<T>) -> Bool {
+  match said {
+    :better(a, b) => @prefers(a, b)
+    :tied(a, b) => @ties(a, b)
+  }
+}
+
 // Returns the items that nothing is preferred to. Any two of them are tied or incomparable.
 pub fn Ranking.best(self) -> List<T> {
   claim every item: T {
@@ -109,6 +117,38 @@ pub fn Ranking.tiers(self) -> List<List<T>> {
 // Returns the items in groups, such that two are tied exactly when they're in the same one.
 pub fn Ranking.tied_groups(self) -> List<List<T>> {
   @items().group_by(item => @groups[item]).values()
+}
+
+// Returns a shortest list of statements that implies all the rest. An item that's incomparable with
+// every other isn't in any, so to rebuild the ranking, pass `items()` to `of` as well.
+pub fn Ranking.fewest_statements(self) -> List<Statement<T>> {
+  claim every said in result { @holds(said) }
+
+  // The first item of each group stands for all of it.
+  var leaders = Map<Size, T>(), statements = List<Statement<T>>()
+  for item, group in @groups {
+    invariant every led, leader in leaders { @groups.get(leader) == led }
+    invariant every said in statements { @holds(said) }
+
+    if leaders.get(group) is some(leader) {
+      statements.push(:tied(leader, item))
+    } else {
+      leaders[group] = item
+    }
+  }
+
+  for group, leader in leaders {
+    invariant every said in statements { @holds(said) }
+
+    for next in @order.just_below(group) {
+      invariant every said in statements { @holds(said) }
+
+      follower = leaders.get(next) else panic("every group has an item")
+      statements.push(:better(leader, follower))
+    }
+  }
+
+  statements
 }
 
 // Returns what two rankings agree on: the items that both have, and each preference or tie that

@@ -1,5 +1,5 @@
 import preferences { Ranking }
-import ./model { Item, Person, all_pairs }
+import ./model { Item, Person, all_pairs, model_of }
 
 test "an item's tier is set by the longest chain above it" {
   ranking = Ranking<Text>.of(
@@ -34,5 +34,25 @@ test "items share a group exactly when they're tied" (person: Person) {
   (groups, model) = (person.ranking().tied_groups(), person.model())
   for (a, b) in all_pairs() {
     expect groups.count(group => group.has(a) and group.has(b)) == Int(model.compare(a, b) == :tied)
+  }
+}
+
+test "the fewest statements leave out whatever is implied" {
+  ranking = Ranking<Int>.of(
+    [:better(1, 2), :better(1, 4), :tied(2, 3), :tied(3, 2), :better(3, 4), :better(1, 3)],
+    items: [9],
+  )
+
+  expect ranking.fewest_statements() == [:tied(2, 3), :better(1, 2), :better(2, 4)]
+  expect ranking.holds(:better(1, 4)) and not ranking.holds(:tied(1, 9))
+}
+
+test "the fewest statements imply the rest, and none can be spared" (person: Person) {
+  (ranking, model) = (person.ranking(), person.model())
+  fewest = ranking.fewest_statements()
+  expect model_of(fewest, ranking.items()) == model
+  expect fewest.size <= person.statements().size
+  for at in 0..fewest.size {
+    expect model_of(fewest[..at] + fewest[at + 1..], ranking.items()) != model
   }
 }
