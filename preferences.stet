@@ -2,6 +2,7 @@
 
 pub module
 
+import ./conflict
 import ./inference
 import ./order { Order, Pair, compare_pairs, no_group }
 import ./statement
@@ -17,6 +18,15 @@ pub type Verdict = verdict.Verdict
 // Why a list of statements was refused. Its `circle` has the ones that are responsible.
 pub type Contradiction<T> = inference.Contradiction<T>
 
+// Why a merge was refused. Its `circle` has a Citation for each statement that's responsible.
+pub type Conflict<T> = conflict.Conflict<T>
+
+// A `statement`, and its `source`.
+pub type Citation<T> = conflict.Citation<T>
+
+// `:first`, `:second` or `:both`, of the two rankings in `first.merge(second)`.
+pub type Source = conflict.Source
+
 // Why two rankings can't be stacked: these items are in both, and would be better than themselves.
 pub data Overlap<T> { items: List<T> }
 
@@ -31,6 +41,9 @@ pub type Ranking<T: Key + Copy + Owned> {
   // Items are tied exactly when they're in the same group.
   groups: Map<T, Size>,
   order: Order,
+  // The statements that it was built from, if any, so that a refusal can quote what was really
+  // said.
+  stated: List<Statement<T>>? = none,
 }
   claim every _, group in @groups { group < @order.size() }
 
@@ -39,7 +52,7 @@ pub type Ranking<T: Key + Copy + Owned> {
 pub fn Ranking.of(statements: [Statement<T>], items: [T] = []) -> Ranking<T>
     fails Contradiction<T> {
   inference.Inferred { groups, order } = inference.infer(items, statements)
-  Ranking { groups, order }
+  Ranking { groups, order, stated: copy statements }
 }
 
 pub fn Ranking.size(self) -> Size { @groups.size }
@@ -176,6 +189,21 @@ pub fn Ranking.agreement(self, other: Ranking<T>) -> Ranking<T> {
 fn Ranking.place_in_both(self, other: Ranking<T>, item: T) -> Pair? {
   (try @groups.get(item), try other.groups.get(item))
 }
+
+// Returns the items, preferences and ties of both rankings, with all that they imply together. It's
+// refused if that would reverse a strict preference, or turn one into a tie.
+pub fn Ranking.merge(self, other: Ranking<T>) -> Ranking<T> fails Conflict<T> {
+  (ours, theirs) = (@grounds(), other.grounds())
+
+  // Repeats are dropped, or merging rankings that share a past would double them each time.
+  statements = Set.of(ours + theirs).into_list()
+  Ranking.of(statements, @items() + other.items()) catch contradiction {
+    fail conflict.attribute(contradiction.circle, ours, theirs)
+  }
+}
+
+// Returns statements that imply all of the ranking, in their author's words where it has those.
+fn Ranking.grounds(self) -> List<Statement<T>> { @stated else @fewest_statements() }
 
 // Returns this ranking's items, with each pair that it ties compared as `tiebreaker` compares it. A
 // pair that's incomparable here stays so.

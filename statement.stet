@@ -23,6 +23,11 @@ pub fn Statement.right<T: Copy>(self) -> T {
   }
 }
 
+// Whether this is one of the statements, counting a tie either way round.
+internal fn Statement.is_among<T: Key + Copy>(self, statements: Set<Statement<T>>) -> Bool {
+  statements.has(self) or (self is :tied(left, right) and statements.has(:tied(right, left)))
+}
+
 // Returns the same statement about other items.
 internal fn Statement.map<T, U>(self, f: fn(T) -> U) -> Statement<U> {
   match self {

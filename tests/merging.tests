@@ -1,0 +1,71 @@
+import preferences { Citation, Conflict, Ranking, Statement }
+import ./model { Item, Person, expect_circle, expect_same, is_consistent, model_of, was_said }
+
+test "a merge holds what neither ranking implies alone" {
+  ann = Ranking<Text>.of([:better("a", "b"), :tied("c", "d")], items: ["z"])
+  bob = Ranking<Text>.of([:tied("b", "c"), :better("d", "e")])
+  merged = ann.merge(bob)
+  expect merged.prefers("a", "e") and merged.ties("b", "d")
+  expect merged.compare("z", "e") == :incomparable
+}
+
+test "a tie contradicts a strict preference" {
+  ann = Ranking<Int>.of([:better(1, 2)])
+  bob = Ranking<Int>.of([:tied(1, 2)])
+  expect ann.merge(bob) fails Conflict {
+    circle: [
+      Citation { statement: :better(1, 2), source: :first },
+      Citation { statement: :tied(2, 1), source: :second },
+    ],
+  }
+}
+
+fn refusal_text(first: Ranking<Text>, second: Ranking<Text>) -> Text? {
+  _ = first.merge(second) catch refusal { return "{refusal}" }
+  none
+}
+
+test "a refusal quotes what was said, even after an earlier merge" {
+  ann = Ranking<Text>.of([:tied("a", "b"), :better("b", "c")])
+  bob = Ranking<Text>.of([:better("c", "d"), :better("x", "y")])
+  cat = Ranking<Text>.of([:better("d", "a"), :tied("b", "a")])
+  expect refusal_text(ann.merge(bob), cat)
+    == "the rankings contradict each other: b > c (first), c > d (first), d > a (second), a ~ b (both)"
+}
+
+test "a ranking that nobody stated is quoted by its fewest statements" {
+  stack = Ranking<Text>.of([:better("a", "b")]).stack_above(Ranking<Text>.of([], items: ["c"]))
+  expect refusal_text(stack, Ranking<Text>.of([:better("c", "a")]))
+    == "the rankings contradict each other: a > b (first), b > c (first), c > a (second)"
+}
+
+test "merging a ranking with itself again and again doesn't make it grow" {
+  var ranking = Ranking<Int>.of([:better(1, 2), :tied(2, 3)])
+  for _ in 0..100 { ranking = ranking.merge(ranking) }
+  expect ranking.tiers() == [[1], [2, 3]]
+}
+
+test "a merge does what the model does, or cites a circle" (
+  ann: Person,
+  bob: Person,
+  is_derived: Bool,
+) {
+  // Agreeing with itself changes nothing but the statements that a ranking is quoted by.
+  first = if is_derived { ann.ranking().agreement(ann.ranking()) } else { ann.ranking() }
+  second = bob.ranking()
+  said = ann.statements() + bob.statements()
+  merged = first.merge(second) catch refusal {
+    expect not is_consistent(said)
+    expect_circle(refusal.circle.map(step => step.statement))
+    quoted = if is_derived { first.fewest_statements() } else { ann.statements() }
+    for step in refusal.circle {
+      expect was_said(step.statement, quoted) == (step.source != :second)
+      expect was_said(step.statement, bob.statements()) == (step.source != :first)
+    }
+
+    return
+  }
+
+  expect is_consistent(said)
+  expect_same(merged, model_of(said, ann.shown + bob.shown))
+}
