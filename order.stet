@@ -25,6 +25,11 @@ pub fn Order.size(self) -> Size { @below.size }
 // A number that isn't a group neither beats nor is beaten.
 pub fn Order.beats(self, a: Int, b: Int) -> Bool { beats(@below, a, b) }
 
+// Whether a is a group that's b or beats it.
+pub fn Order.is_at_least(self, a: Int, b: Int) -> Bool {
+  0 <= a < @size() and (a == b or @beats(a, b))
+}
+
 pub fn Order.compare(self, a: Int, b: Int) -> Verdict {
   if a == b {
     :tied

@@ -47,6 +47,11 @@ pub type Ranking<T: Key + Copy + Owned> {
 }
   claim every _, group in @groups { group < @order.size() }
 
+// Two rankings are equal if they have the same items and verdicts, however those were stated.
+pub Ranking<T: Key + Copy + Owned> is Equal {
+  fn equals(self, other: Self) -> Bool { @size() == other.size() and @distance(other) == 0 }
+}
+
 // Returns the ranking that holds these statements and all that they imply. It has the items that
 // they mention, and any others in `items`, on which it has no view.
 pub fn Ranking.of(statements: [Statement<T>], items: [T] = []) -> Ranking<T>
@@ -162,6 +167,29 @@ pub fn Ranking.fewest_statements(self) -> List<Statement<T>> {
   }
 
   statements
+}
+
+// Counts the pairs (a, b) for which `is_at_least(a, b)` is true of just one of the rankings. So a
+// preference is 1 away from a tie or a gap and 2 from its reverse, and a tie is 2 away from a gap.
+// An item that only one of them has counts 1, besides the preferences and ties that it's in.
+pub fn Ranking.distance(self, other: Ranking<T>) -> Int {
+  // Items that are tied in both rankings differ in the same ways, so they're counted together.
+  var counts = Map<Pair, Int>()
+  for item, group in @groups { counts.increment((group, other.group_of(item))) }
+  for item, group in other.groups {
+    if not @has(item) { counts.increment((no_group, group)) }
+  }
+
+  var total = 0
+  for a, a_count in counts {
+    for b, b_count in counts {
+      if @order.is_at_least(a.0, b.0) != other.order.is_at_least(a.1, b.1) {
+        total += a_count * b_count
+      }
+    }
+  }
+
+  total
 }
 
 // Returns what two rankings agree on: the items that both have, and each preference or tie that
