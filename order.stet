@@ -20,6 +20,14 @@ fn beats(below: [BitSet], a: Int, b: Int) -> Bool { 0 <= b < a < below.size and 
 
 pub fn Order.new() -> Order { Order {} }
 
+// Returns the order in which each group beats all those with lower numbers.
+pub fn Order.chain(size: Size) -> Order {
+  claim result.size() == size
+  claim every a: Int, b: Int { result.beats(a, b) == (0 <= b < a < size) }
+
+  Order { below: List.filled_by(size, group => BitSet.new().complement(group)) }
+}
+
 pub fn Order.size(self) -> Size { @below.size }
 
 // A number that isn't a group neither beats nor is beaten.

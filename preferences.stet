@@ -4,6 +4,7 @@ pub module
 
 import ./conflict
 import ./inference
+import ./numbering { Numbered, number_in_order }
 import ./order { Order, Pair, compare_pairs, no_group }
 import ./statement
 import ./verdict { Rule }
@@ -58,6 +59,19 @@ pub fn Ranking.of(statements: [Statement<T>], items: [T] = []) -> Ranking<T>
     fails Contradiction<T> {
   inference.Inferred { groups, order } = inference.infer(items, statements)
   Ranking { groups, order, stated: copy statements }
+}
+
+// Returns the ranking in which a higher score is better, equal scores are tied, and there are no
+// gaps. It calls `score` once for each distinct item.
+pub fn Ranking.by_score<T: Key + Copy + Owned, S: Ordered + Key + Copy + Owned>(
+  items: [T],
+  score: fn(T) -> S,
+) -> Ranking<T> {
+  var scores = Map<T, S>()
+  for item in Set.of(items) { scores[item] = score(item) }
+
+  Numbered { groups, values } = number_in_order(scores)
+  Ranking { groups, order: Order.chain(values.size) }
 }
 
 pub fn Ranking.size(self) -> Size { @groups.size }
@@ -312,6 +326,17 @@ fn put_shifted<T: Key + Copy + Owned>(edit groups: Map<T, Size>, more: Map<T, Si
   }
 }
 
+// Returns the ranking of just the items that pass the test. Their verdicts don't change, even those
+// that were implied by way of an item that's left out.
+pub fn Ranking.filter(self, keep: fn(T) -> Bool) -> Ranking<T> {
+  var places = Map<T, Pair>()
+  for item, group in @groups {
+    if keep(item) { places[item] = (group, group) }
+  }
+
+  combined(@order, @order, :agreement, places)
+}
+
 // Ranks every pair of an item from this ranking and one from `other`. A pair is at least as good as
 // another if both of its parts are, so two pairs that each win on one part are incomparable.
 pub fn Ranking.product<T: Key + Copy + Owned, U: Key + Copy + Owned>(
@@ -361,28 +386,6 @@ fn combined<T: Key + Copy + Owned>(
     }
   }
 
-  var pairs = places.values()
-  pairs.sort()
-  pairs.dedup()
-
-  var groups = Map<T, Size>()
-  for item, place in places {
-    invariant every key: T { groups.has(key) == (places.has(key) and not _rest.has(key)) }
-    invariant every key, group in groups { group < pairs.size and places.get(key) == pairs[group] }
-
-    groups[item] = position_of(place, pairs)
-  }
-
-  Ranking { groups, order: Order.combined(first, second, rule, pairs) }
-}
-
-fn position_of(place: Pair, pairs: [Pair]) -> Size {
-  proved require pairs.has(place),
-    every i in 0..pairs.size {
-      every j in 0..i { pairs[j] < pairs[i] }
-    }
-
-  claim result < pairs.size and pairs[result] == place
-
-  pairs.partition_point(pair => pair < place)
+  Numbered { groups, values } = number_in_order(places)
+  Ranking { groups, order: Order.combined(first, second, rule, values) }
 }

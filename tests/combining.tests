@@ -104,3 +104,17 @@ test "a stack does what the model does" (ann: Person, bob: Person, split: Item) 
   facts.extend(all_pairs().filter(((a, b)) => first.has(a) and second.has(b)))
   expect_same(upper.ranking().stack_above(lower.ranking()), Model { facts })
 }
+
+test "a filter keeps what was implied through the items that it drops" {
+  left =
+    Ranking<Int>.of([:better(0, 1), :better(1, 2), :better(2, 3)]).filter(item => item % 2 == 1)
+  expect left.best() == [1] and left.fewest_statements() == [:better(1, 3)]
+}
+
+test "a filter keeps the model's facts about the items that pass" (
+  person: Person,
+  kept: List<Item>,
+) {
+  facts = person.model().facts.filter(((a, b)) => kept.has(a) and kept.has(b))
+  expect_same(person.ranking().filter(item => kept.has(item)), Model { facts })
+}

@@ -1,5 +1,5 @@
 import preferences { Contradiction, Ranking, Statement }
-import ./model { Item, Person, expect_circle, expect_same, is_consistent, was_said }
+import ./model { Item, Model, Person, expect_circle, expect_same, is_consistent, was_said }
 
 test "a ranking holds what its statements imply" {
   drinks =
@@ -63,4 +63,14 @@ test "only contradictions are refused, with a circle of what was said" (
   }
 
   expect is_consistent(said)
+}
+
+test "scores rank every pair, and equal ones tie" {
+  words = Ranking<Text>.by_score(["fig", "melon", "yam", "pear", "fig"], word => word.size)
+  expect words.tiers() == [["melon"], ["pear"], ["fig", "yam"]] and words.ties("fig", "yam")
+}
+
+test "a ranking by score follows the scores" (items: List<Item>, scores: [i8; 7]) {
+  facts = items.flat_map(a => items.filter(b => scores[a] >= scores[b]).map(b => (a, b)))
+  expect_same(Ranking.by_score(items, item => scores[item]), Model { facts: Set.of(facts) })
 }
