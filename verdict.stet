@@ -4,16 +4,6 @@
 // other. Incomparable items are those on which there's no view.
 pub type Verdict = better | worse | tied | incomparable
 
-// Returns the verdict on the same two items, taken the other way round.
-pub fn Verdict.reversed(self) -> Verdict {
-  match self {
-    :better => :worse
-    :worse => :better
-    :tied => :tied
-    :incomparable => :incomparable
-  }
-}
-
 // A way to make one verdict out of two.
 pub type Rule = agreement | priority | product
 

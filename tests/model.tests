@@ -67,6 +67,8 @@ pub fn Person.model(self) -> Model { model_of(@statements(), @shown) }
 
 pub fn Person.ranking(self) -> Ranking<Item> { Ranking.of(@statements(), @shown) }
 
+pub fn Person.ranking_of_all(self) -> Ranking<Item> { Ranking.of(@statements(), all_items()) }
+
 pub fn all_items() -> List<Item> { [0, 1, 2, 3, 4, 5, 6] }
 
 pub fn all_pairs() -> List<(Item, Item)> { all_items().flat_map(a => all_items().map(b => (a, b))) }

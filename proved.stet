@@ -1,0 +1,25 @@
+// Laws that hold of every ranking, however it was made. This file is only here for its proofs.
+
+import ./preferences { Ranking }
+
+pub proof fn is_transitive(ranking: Ranking<Int>, a: Int, b: Int, c: Int) {
+  require ranking.is_at_least(a, b), ranking.is_at_least(b, c)
+
+  claim ranking.is_at_least(a, c)
+  claim ranking.ties(a, c) == (ranking.ties(a, b) and ranking.ties(b, c))
+  claim ranking.prefers(a, c) == (ranking.prefers(a, b) or ranking.prefers(b, c))
+}
+
+// A tie is each item being at least as good as the other, and a gap is neither being so.
+pub proof fn verdicts_are_distinct(ranking: Ranking<Int>, a: Int, b: Int) {
+  claim (ranking.compare(a, b) is not none) == (ranking.has(a) and ranking.has(b))
+  claim ranking.ties(a, a) == ranking.has(a)
+  claim if ranking.compare(a, b) is some(verdict) {
+    verdict == match (ranking.is_at_least(a, b), ranking.is_at_least(b, a)) {
+      (true, true) => :tied
+      (true, false) => :better
+      (false, true) => :worse
+      (false, false) => :incomparable
+    }
+  }
+}

@@ -1,0 +1,85 @@
+import preferences { Ranking, Statement }
+import ./model { Item, Person, expect_circle, expect_same, is_consistent, model_of }
+
+fn merged(first: Ranking<Item>?, second: Ranking<Item>?) -> Ranking<Item>? {
+  (try first).merge(try second) catch _ { return none }
+}
+
+test "neither agreeing nor merging depends on who goes first" (
+  ann: Person,
+  bob: Person,
+  cat: Person,
+) {
+  (a, b, c) = (ann.ranking(), bob.ranking(), cat.ranking())
+  expect a.agreement(b) == b.agreement(a)
+  expect a.agreement(b).agreement(c) == a.agreement(b.agreement(c))
+  expect merged(a, b) == merged(b, a)
+  expect merged(merged(a, b), c) == merged(a, merged(b, c))
+}
+
+test "an agreement adds nothing to a ranking, and a merge takes nothing away" (
+  ann: Person,
+  bob: Person,
+) {
+  (a, b) = (ann.ranking(), bob.ranking())
+  expect a.merge(a.agreement(b)) == a
+  if merged(a, b) is some(both) { expect both.agreement(a) == a }
+}
+
+test "tie-breakers of the same items can be grouped either way" (
+  ann: Person,
+  bob: Person,
+  cat: Person,
+) {
+  (a, b, c) = (ann.ranking_of_all(), bob.ranking_of_all(), cat.ranking_of_all())
+  expect a.break_ties(b).break_ties(c) == a.break_ties(b.break_ties(c))
+  expect a.break_ties(a) == a and a.break_ties(Ranking<Item>.of([])) == a
+}
+
+type Step = agree(Person) | merge(Person) | break_ties(Person) | stack(Person) | leave_out(Item)
+
+test "any result can be rebuilt from its fewest statements" (start: Person, steps: [Step; 4]) {
+  var ranking = start.ranking()
+  for step in steps {
+    ranking = match step {
+      :agree(person) => ranking.agreement(person.ranking_of_all())
+      :merge(person) => merged(ranking, person.ranking()) else continue
+      :break_ties(person) => ranking.break_ties(person.ranking())
+      :stack(person) => person.ranking().filter(item => not ranking.has(item)).stack_above(ranking)
+      :leave_out(dropped) => ranking.filter(item => item != dropped)
+    }
+
+    expect_same(ranking, model_of(ranking.fewest_statements(), ranking.items()))
+    expect ranking.tiers().all(tier => not tier.is_empty())
+  }
+}
+
+test "every way to speak of the pairs of four items gives the model's answer" {
+  set_time_limit(120s)
+  pairs: List<(Item, Item)> = [(0, 1), (0, 2), (0, 3), (1, 2), (1, 3), (2, 3)]
+  var distinct = Set<List<Bool>>()
+  for code in 0..1 << (2 * pairs.size) {
+    var said = List<Statement<Item>>()
+    for at, (a, b) in pairs {
+      match (code >> (2 * at)) & 3 {
+        0 => said.push(:better(a, b))
+        1 => said.push(:better(b, a))
+        2 => said.push(:tied(a, b))
+        else => {}
+      }
+    }
+
+    ranking = Ranking<Item>.of(said, [0, 1, 2, 3]) catch refusal {
+      expect not is_consistent(said)
+      expect_circle(refusal.circle)
+      continue
+    }
+
+    expect is_consistent(said)
+    expect_same(ranking, model_of(said, [0, 1, 2, 3]))
+    distinct.add(pairs.flat_map(((a, b)) => [ranking.is_at_least(a, b), ranking.is_at_least(b, a)]))
+  }
+
+  // This is the known number of preorders on four items (OEIS A000798).
+  expect distinct.size == 355
+}
