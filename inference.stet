@@ -19,12 +19,63 @@ Contradiction<T: Shown> is Shown {
 }
 
 // Each item's group of tied items, and the order among those groups.
-pub data Inferred<T: Key + Owned> { groups: Map<T, Size>, order: Order }
+pub data Inferred<T: Key + Copy + Owned> { groups: Map<T, Size>, order: Order }
+
+pub spec fn Inferred.holds(self, said: Statement<T>) -> Bool {
+  @groups.get(said.left()) is some(left)
+    and @groups.get(said.right()) is some(right)
+    and if said is :better(_, _) { @order.beats(left, right) } else { left == right }
+}
 
 // The statements may mention items that aren't listed.
 pub fn infer<T: Key + Copy + Owned>(items: [T], statements: [Statement<T>]) -> Inferred<T> {
   claim if succeeds {
     every _, group in result.groups { group < result.order.size() }
+  }
+
+  claim if succeeds {
+    every said in statements { result.holds(said) }
+  }
+
+  (groups, group_count) = group_ties(items, statements)
+  var lower = List.filled(group_count, List<Size>())
+  for at, said in statements {
+    invariant lower.size == group_count
+    invariant every done in statements[..at] {
+      groups.get(done.left()) is some(high)
+        and groups.get(done.right()) is some(low)
+        and if done is :better(_, _) { lower[high].has(low) } else { high == low }
+    }
+
+    match said {
+      :better(left, right) => lower[groups[left]].push(groups[right])
+      :tied(left, right) => if groups[left] != groups[right] {
+        panic("tied items reach each other")
+      }
+    }
+  }
+
+  var order = Order.new()
+  for group, beaten in lower {
+    invariant order.size() == group
+    invariant every high in 0..group {
+      every low in lower[high] { order.beats(high, low) }
+    }
+
+    order.push(beaten)
+  }
+
+  Inferred { groups, order }
+}
+
+// Returns each item's group, and the number of groups. An item's group has a higher number than
+// those of the items that it beats, as an Order needs.
+fn group_ties<T: Key + Copy + Owned>(
+  items: [T],
+  statements: [Statement<T>],
+) -> (Map<T, Size>, Size) {
+  claim if succeeds {
+    every _, group in result.0 { group < result.1 }
   }
 
   var nodes = Set.of(items)
@@ -38,35 +89,23 @@ pub fn infer<T: Key + Copy + Owned>(items: [T], statements: [Statement<T>]) -> I
   }))
 
   links = graph_of(nodes.size, numbered)
-
-  // A component's number is greater than that of any other that it reaches, as an Order needs.
   components = links.strongly_connected_components()
   labels = components.labels
-  var lower = List.filled(components.count, List<Size>())
   for each in numbered {
-    :better(high, low) = each else continue
-    if labels[high] == labels[low] {
+    if each is :better(high, low) and labels[high] == labels[low] {
       circle = circle_through(high, low, links, numbered)
       fail Contradiction { circle: circle.map(step => step.map(node => copy nodes.key_at(node))) }
     }
-
-    lower[labels[high]].push(labels[low])
   }
 
-  var order = Order.new(), groups = Map<T, Size>()
-  for group, beaten in lower {
-    invariant order.size() == group
-
-    order.push(beaten)
-  }
-
+  var groups = Map<T, Size>()
   for node in 0..nodes.size {
     invariant every _, group in groups { group < components.count }
 
     groups[nodes.key_at(node)] = labels[node]
   }
 
-  Inferred { groups, order }
+  (groups, components.count)
 }
 
 fn graph_of(node_count: Size, statements: [Statement<Int>]) -> Graph {

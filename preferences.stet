@@ -57,6 +57,10 @@ pub Ranking<T: Key + Copy + Owned> is Equal {
 // they mention, and any others in `items`, on which it has no view.
 pub fn Ranking.of(statements: [Statement<T>], items: [T] = []) -> Ranking<T>
     fails Contradiction<T> {
+  claim if succeeds {
+    every said in statements { result.holds(said) }
+  }
+
   inference.Inferred { groups, order } = inference.infer(items, statements)
   Ranking { groups, order, stated: copy statements }
 }
@@ -329,8 +333,14 @@ fn put_shifted<T: Key + Copy + Owned>(edit groups: Map<T, Size>, more: Map<T, Si
 // Returns the ranking of just the items that pass the test. Their verdicts don't change, even those
 // that were implied by way of an item that's left out.
 pub fn Ranking.filter(self, keep: fn(T) -> Bool) -> Ranking<T> {
+  claim every a: T, b: T {
+    if result.has(a) and result.has(b) { result.compare(a, b) == @compare(a, b) }
+  }
+
   var places = Map<T, Pair>()
   for item, group in @groups {
+    invariant every key, place in places { @has(key) and place == (@group_of(key), @group_of(key)) }
+
     if keep(item) { places[item] = (group, group) }
   }
 
