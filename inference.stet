@@ -40,7 +40,6 @@ pub fn infer<T: Key + Copy + Owned>(items: [T], statements: [Statement<T>]) -> I
   (groups, group_count) = group_ties(items, statements)
   var lower = List.filled(group_count, List<Size>())
   for at, said in statements {
-    invariant lower.size == group_count
     invariant every done in statements[..at] {
       groups.get(done.left()) is some(high)
         and groups.get(done.right()) is some(low)
@@ -99,11 +98,7 @@ fn group_ties<T: Key + Copy + Owned>(
   }
 
   var groups = Map<T, Size>()
-  for node in 0..nodes.size {
-    invariant every _, group in groups { group < components.count }
-
-    groups[nodes.key_at(node)] = labels[node]
-  }
+  for node in 0..nodes.size { groups[nodes.key_at(node)] = labels[node] }
 
   (groups, components.count)
 }

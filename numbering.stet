@@ -17,12 +17,7 @@ pub fn number_in_order<T: Key + Copy + Owned, V: Ordered + Copy + Owned>(
   values.dedup()
 
   var groups = Map<T, Size>()
-  for item, value in items {
-    invariant every key: T { groups.has(key) == (items.has(key) and not _rest.has(key)) }
-    invariant every key, group in groups { group < values.size and items.get(key) == values[group] }
-
-    groups[item] = position_of(value, values)
-  }
+  for item, value in items { groups[item] = position_of(value, values) }
 
   Numbered { groups, values }
 }

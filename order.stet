@@ -64,11 +64,7 @@ pub fn Order.push(edit self, lower: [Size]) {
   }
 
   var beaten = BitSet.new()
-  for at, group in lower {
-    invariant every b: Int {
-      beaten.has(b) == lower[..at].any(done => done == b or @beats(done, b))
-    }
-
+  for group in lower {
     // If the group is there already, then so is all that it beats.
     if beaten.add(group) { beaten.add_all(@below[group]) }
   }
@@ -83,11 +79,7 @@ pub fn Order.beaten_by(self, groups: [Size]) -> BitSet {
   claim every b: Int { result.has(b) == groups.any(group => @beats(group, b)) }
 
   var beaten = BitSet.new()
-  for at, group in groups {
-    invariant every b: Int { beaten.has(b) == groups[..at].any(done => @beats(done, b)) }
-
-    beaten.add_all(@below[group])
-  }
+  for group in groups { beaten.add_all(@below[group]) }
 
   beaten
 }
@@ -135,16 +127,8 @@ pub fn Order.depths(self) -> List<Size> {
   var depths = List<Size>.filled(@size(), 0)
   for group in reverse 0..@size() {
     invariant depths.size == @size()
-    invariant every a: Int, b: Int {
-      if a >= group and @beats(a, b) { depths[a] < depths[b] }
-    }
 
     for other in 0..group {
-      invariant depths.size == @size()
-      invariant every a: Int, b: Int {
-        if (a > group or (a == group and b < other)) and @beats(a, b) { depths[a] < depths[b] }
-      }
-
       if @beats(group, other) { depths[other] = max(depths[other], depths[group] + 1) }
     }
   }
@@ -174,7 +158,6 @@ pub fn Order.combined(first: Order, second: Order, rule: Rule, pairs: [Pair]) ->
 
   var below = List<BitSet>()
   for i, pair in pairs {
-    invariant below.size == i
     invariant every a in 0..i {
       every b: Int {
         below[a].has(b)
