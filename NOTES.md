@@ -19,3 +19,4 @@
 - Lists of items come in the order in which the ranking first met them.
 - Stating that an item is tied with itself only adds the item. Stating that it's better than itself is a circle of one statement.
 - If there are several circles, just one is reported. No item is passed twice in it, so each of its statements is needed for that contradiction.
+- A circle begins with a strict statement, and each statement ends at the item that the next begins with, so a tie may be quoted the other way round.

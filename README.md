@@ -55,7 +55,7 @@ Rankings are values, and no call changes one. To add a statement, merge with a r
 ## Size
 `compare` takes constant time. Ties are cheap, since the cost goes by the number of *groups* of tied items: g groups take up to g²/16 bytes, and most other calls take time in proportion to g². On one core, the slowest call took under a second for 10,000 untied items, 12 seconds for 40,000, and 3 seconds for three million items in a few hundred groups. A product has a group for each pair of groups.
 
-`merge` also takes time and memory for each statement. A ranking that didn't come from `of` or `merge` is merged, and quoted in a `Conflict`, by its fewest statements, and m incomparable items stacked above n others need m × n of those.
+`merge` also takes time and memory for each statement. A ranking that didn't come from `of` or `merge` is merged, and quoted in a `Conflict`, by its fewest statements, and m incomparable items stacked above n others need m × n of those. `of` and `merge` panic beyond 2^30 items or statements, where a tie counts as two.
 
 ## What's proved
 The proofs are checked for rankings of Int items, and cover the calls that return.

@@ -82,7 +82,11 @@ pub fn Ranking.size(self) -> Size { @groups.size }
 
 pub fn Ranking.has(self, item: T) -> Bool { @groups.has(item) }
 
-pub fn Ranking.items(self) -> List<T> { @groups.keys() }
+pub fn Ranking.items(self) -> List<T> {
+  claim every item: T { result.has(item) == @has(item) }
+
+  @groups.keys()
+}
 
 // Says how a compares with b, or returns none if either isn't one of the ranking's items.
 pub fn Ranking.compare(self, a: T, b: T) -> Verdict? {

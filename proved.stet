@@ -23,3 +23,9 @@ pub proof fn verdicts_are_distinct(ranking: Ranking<Int>, a: Int, b: Int) {
     }
   }
 }
+
+// A function that takes a closure is only proved for the closures that it's given. This one can
+// stand for any choice of items.
+pub fn keep_only(ranking: Ranking<Int>, kept: Set<Int>) -> Ranking<Int> {
+  ranking.filter(item => kept.has(item))
+}
