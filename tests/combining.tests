@@ -46,12 +46,7 @@ test "a tie stands if the tie-breaker has neither item, and is a gap if it has o
 }
 
 test "breaking ties does what the model does" (ann: Person, bob: Person) {
-  (first, second) = (ann.model(), bob.model())
-  facts = first.facts.filter(((a, b)) => {
-    not first.facts.has((b, a)) or second.facts.has((a, b)) or not (second.has(a) or second.has(b))
-  })
-
-  expect_same(ann.ranking().break_ties(bob.ranking()), Model { facts })
+  expect_same(ann.ranking().break_ties(bob.ranking()), ann.model().break_ties(bob.model()))
 }
 
 test "a product ranks pairs, and has no view on a trade-off" {

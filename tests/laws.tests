@@ -1,4 +1,5 @@
 import preferences { Ranking, Statement }
+import ./history { Step, stated_by }
 import ./model { Item, Person, expect_circle, expect_same, is_consistent, model_of }
 
 fn merged(first: Ranking<Item>?, second: Ranking<Item>?) -> Ranking<Item>? {
@@ -36,19 +37,15 @@ test "tie-breakers of the same items can be grouped either way" (
   expect a.break_ties(a) == a and a.break_ties(Ranking<Item>.of([])) == a
 }
 
-type Step = agree(Person) | merge(Person) | break_ties(Person) | stack(Person) | leave_out(Item)
-
-test "any result can be rebuilt from its fewest statements" (start: Person, steps: [Step; 4]) {
-  var ranking = start.ranking()
+test "any result is the model's, and can be rebuilt from its fewest statements" (
+  start: Person,
+  steps: [Step; 4],
+) {
+  var made = stated_by(start)
   for step in steps {
-    ranking = match step {
-      :agree(person) => ranking.agreement(person.ranking_of_all())
-      :merge(person) => merged(ranking, person.ranking()) else continue
-      :break_ties(person) => ranking.break_ties(person.ranking())
-      :stack(person) => person.ranking().filter(item => not ranking.has(item)).stack_above(ranking)
-      :leave_out(dropped) => ranking.filter(item => item != dropped)
-    }
-
+    made = made.after(step)
+    ranking = made.ranking
+    expect_same(ranking, made.model)
     expect_same(ranking, model_of(ranking.fewest_statements(), ranking.items()))
     expect ranking.tiers().all(tier => not tier.is_empty())
   }

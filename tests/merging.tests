@@ -1,4 +1,5 @@
 import preferences { Citation, Conflict, Ranking, Statement }
+import ./history { History }
 import ./model { Item, Person, expect_circle, expect_same, is_consistent, model_of, was_said }
 
 test "a merge holds what neither ranking implies alone" {
@@ -39,6 +40,12 @@ test "a ranking that nobody stated is quoted by its fewest statements" {
     == "the rankings contradict each other: a > b (first), b > c (first), c > a (second)"
 }
 
+test "a second ranking that nobody stated is quoted by its fewest statements too" {
+  sizes = Ranking<Text>.by_score(["fig", "yam", "pear"], word => word.size)
+  expect refusal_text(Ranking<Text>.of([:better("yam", "pear")]), sizes)
+    == "the rankings contradict each other: yam > pear (first), pear > fig (second), fig ~ yam (second)"
+}
+
 test "merging a ranking with itself again and again doesn't make it grow" {
   var ranking = Ranking<Int>.of([:better(1, 2), :tied(2, 3)])
   for _ in 0..100 { ranking = ranking.merge(ranking) }
@@ -68,4 +75,25 @@ test "a merge does what the model does, or cites a circle" (
 
   expect is_consistent(said)
   expect_same(merged, model_of(said, ann.shown + bob.shown))
+}
+
+test "a merge does what the model does, however its two rankings were made" (
+  ann: History,
+  bob: History,
+) {
+  (first, second) = (ann.made(), bob.made())
+  expected = first.model.merge(second.model)
+  merged = first.ranking.merge(second.ranking) catch refusal {
+    expect expected is none
+    expect_circle(refusal.circle.map(step => step.statement))
+    for step in refusal.circle {
+      expect was_said(step.statement, first.quoted) == (step.source != :second)
+      expect was_said(step.statement, second.quoted) == (step.source != :first)
+    }
+
+    return
+  }
+
+  expect expected is not none
+  if expected is some(both) { expect_same(merged, both) }
 }

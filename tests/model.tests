@@ -17,6 +17,12 @@ pub fn model_of(statements: [Statement<Item>], items: [Item] = []) -> Model {
     }
   }
 
+  closure_of(facts)
+}
+
+// Adds every fact that follows from these.
+fn closure_of(given: Set<(Item, Item)>) -> Model {
+  var facts = given
   for via in all_items() {
     for (a, b) in all_pairs() {
       if facts.has((a, via)) and facts.has((via, b)) { facts.add((a, b)) }
@@ -36,6 +42,25 @@ pub fn Model.compare(self, a: Item, b: Item) -> Verdict? {
     (false, true) => :worse
     (false, false) => :incomparable
   }
+}
+
+// Returns none if a strict preference of either wouldn't survive.
+pub fn Model.merge(self, other: Model) -> Model? {
+  merged = closure_of(@facts.union(other.facts))
+  for (a, b) in all_pairs() {
+    was_strict = @compare(a, b) == :better or other.compare(a, b) == :better
+    if was_strict and merged.compare(a, b) != :better { return none }
+  }
+
+  merged
+}
+
+pub fn Model.break_ties(self, other: Model) -> Model {
+  facts = @facts.filter(((a, b)) => {
+    not @facts.has((b, a)) or other.facts.has((a, b)) or not (other.has(a) or other.has(b))
+  })
+
+  Model { facts }
 }
 
 pub fn is_consistent(statements: [Statement<Item>]) -> Bool {
