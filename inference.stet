@@ -4,7 +4,8 @@
 // Both come from one graph, with an edge from each item to those that it's stated to be at least as
 // good as. Items that can reach each other are tied, unless a strict statement lies between them.
 
-import graph { Graph }
+import graph { Components, Graph }
+import ./numbering { fills_groups, has_member }
 import ./order { Order }
 import ./statement { Statement }
 
@@ -33,6 +34,7 @@ pub fn infer<T: Key + Copy + Owned>(items: [T], statements: [Statement<T>]) -> I
     every _, group in result.groups { group < result.order.size() }
   }
 
+  claim if succeeds { fills_groups(result.groups, result.order.size()) }
   claim if succeeds {
     every said in statements { result.holds(said) }
   }
@@ -77,6 +79,8 @@ fn group_ties<T: Key + Copy + Owned>(
     every _, group in result.0 { group < result.1 }
   }
 
+  claim if succeeds { fills_groups(result.0, result.1) }
+
   var nodes = Set.of(items)
   for each in statements {
     nodes.add(each.left())
@@ -97,10 +101,36 @@ fn group_ties<T: Key + Copy + Owned>(
     }
   }
 
+  leaders = leaders_of(components)
   var groups = Map<T, Size>()
-  for node in 0..nodes.size { groups[nodes.key_at(node)] = labels[node] }
+  for node in 0..nodes.size {
+    invariant every done in 0..node { groups.get(nodes.key_at(done)) == Int(labels[done]) }
+
+    groups[nodes.key_at(node)] = labels[node]
+  }
+
+  prove every group in 0..components.count { has_member(groups, group) } by {
+    prove groups.get(nodes.key_at(leaders[group])) == group
+  }
 
   (groups, components.count)
+}
+
+// Returns a node of each component.
+fn leaders_of(components: Components) -> List<Size> {
+  claim result.size == components.count
+  claim every label, leader in result {
+    leader < components.labels.size and components.labels[leader] == label
+  }
+
+  var leaders = List<Size>()
+  for label in 0..components.count {
+    leader = components.members(label)[0]
+    if components.labels[leader] != label { panic("a component's members have its label") }
+    leaders.push(leader)
+  }
+
+  leaders
 }
 
 fn graph_of(node_count: Size, statements: [Statement<Int>]) -> Graph {

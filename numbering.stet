@@ -12,12 +12,29 @@ pub fn number_in_order<T: Key + Copy + Owned, V: Ordered + Copy + Owned>(
     group < result.values.size and items.get(item) == result.values[group]
   }
 
+  claim fills_groups(result.groups, result.values.size)
+
   var values = items.values()
   values.sort()
   values.dedup()
 
   var groups = Map<T, Size>()
-  for item, value in items { groups[item] = position_of(value, values) }
+  for item, value in items {
+    invariant every key: T { groups.has(key) == (items.has(key) and not _rest.has(key)) }
+    invariant every key, group in groups { group < values.size and items.get(key) == values[group] }
+
+    groups[item] = position_of(value, values)
+  }
+
+  prove every group in 0..values.size { has_member(groups, group) } by {
+    prove items.values().has(values[group])
+    if items.values().find(values[group]) is some(at) {
+      item = items.keys()[at]
+      prove items.get(item) == values[group]
+      prove groups.has(item)
+      prove groups.get(item) == group
+    }
+  }
 
   Numbered { groups, values }
 }
@@ -33,4 +50,13 @@ pub spec fn is_ascending<V: Ordered + Exact>(values: [V]) -> Bool {
   every i in 0..values.size {
     every j in 0..i { values[j] < values[i] }
   }
+}
+
+// Whether each of the groups 0 to count - 1 has an item.
+pub spec fn fills_groups<T: Key>(groups: Map<T, Size>, count: Int) -> Bool {
+  every group in 0..count { has_member(groups, group) }
+}
+
+pub spec fn has_member<T: Key>(groups: Map<T, Size>, group: Int) -> Bool {
+  any _, each in groups { each == group }
 }

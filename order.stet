@@ -124,16 +124,42 @@ pub fn Order.depths(self) -> List<Size> {
     if @beats(a, b) { result[a] < result[b] }
   }
 
+  claim every b in 0..@size() { @is_just_deep_enough(result, b, 0) }
+
   var depths = List<Size>.filled(@size(), 0)
   for group in reverse 0..@size() {
     invariant depths.size == @size()
+    invariant every b in 0..@size() { @is_just_deep_enough(depths, b, group) }
 
     for other in 0..group {
+      invariant depths.size == @size()
+      invariant every b in 0..@size() { @is_just_deep_enough(depths, b, group) }
+
       if @beats(group, other) { depths[other] = max(depths[other], depths[group] + 1) }
     }
   }
 
   depths
+}
+
+// Whether the group is at the top, or one step below a group that beats it, counting only the
+// groups whose number is at least `from`.
+pub spec fn Order.is_just_deep_enough(self, depths: [Size], group: Size, from: Size) -> Bool {
+  require group < depths.size
+
+  depths[group] == 0 or any above in from..depths.size {
+    @beats(above, group) and depths[above] + 1 == depths[group]
+  }
+}
+
+pub proof fn has_every_depth(order: Order, depths: [Size], deepest: Int, depth: Int) {
+  require every group in 0..depths.size { order.is_just_deep_enough(depths, group, 0) }
+  require 0 <= depth <= deepest, any each in depths { each == deepest }
+  decreases deepest - depth
+
+  claim any each in depths { each == depth }
+
+  if depth < deepest { has_every_depth(order, depths, deepest, depth + 1) }
 }
 
 // Stands for the group of an item that a ranking doesn't have.

@@ -4,8 +4,8 @@ pub module
 
 import ./conflict
 import ./inference
-import ./numbering { Numbered, number_in_order }
-import ./order { Order, Pair, compare_pairs, no_group }
+import ./numbering { Numbered, fills_groups, has_member, number_in_order }
+import ./order { Order, Pair, compare_pairs, has_every_depth, no_group }
 import ./statement
 import ./verdict { Rule }
 
@@ -47,6 +47,7 @@ pub type Ranking<T: Key + Copy + Owned> {
   stated: List<Statement<T>>? = none,
 }
   claim every _, group in @groups { group < @order.size() }
+  claim fills_groups(@groups, @order.size())
 
 // Two rankings are equal if they have the same items and verdicts, however those were stated.
 pub Ranking<T: Key + Copy + Owned> is Equal {
@@ -123,17 +124,27 @@ pub fn Ranking.best(self) -> List<T> {
 // Returns the best items, then the best of the rest, and so on. Sharing a tier doesn't make two
 // items tied, and an item needn't beat everything in the tiers after its own.
 pub fn Ranking.tiers(self) -> List<List<T>> {
-  claim every item in @items() {
-    any tier in result { tier.has(item) }
+  claim every item: T {
+    @has(item) == any tier in result { tier.has(item) }
   }
 
+  claim every tier in result { tier.size > 0 and tier.all_distinct(item => item) }
+
+  // An item is tied with itself, so this also keeps it from being in two tiers.
   claim every i, upper in result {
     every j, lower in result {
       every a in upper {
         every b in lower {
-          if @prefers(a, b) { i < j }
+          (if @prefers(a, b) { i < j }) and (if @ties(a, b) { i == j })
         }
       }
+    }
+  }
+
+  // No item could be in an earlier tier.
+  claim every i in 1..result.size {
+    every b in result[i] {
+      any a in result[i - 1] { @prefers(a, b) }
     }
   }
 
@@ -143,12 +154,32 @@ pub fn Ranking.tiers(self) -> List<List<T>> {
   for item, group in @groups {
     invariant tiers.size == deepest + 1
     invariant every i, tier in tiers {
-      every a in tier { @has(a) and depths[@groups[a]] == i }
+      every a in tier { @has(a) and not _rest.has(a) and depths[@groups[a]] == i }
     }
+
+    invariant every tier in tiers { tier.all_distinct(a => a) }
 
     invariant every key, done in @groups { _rest.has(key) or tiers[depths[done]].has(key) }
 
     tiers[depths[group]].push(item)
+  }
+
+  prove every group in 0..depths.size {
+    any a in tiers[depths[group]] { @groups.get(a) == group }
+  } by {
+    prove has_member(@groups, group)
+  }
+
+  prove every i in 1..tiers.size {
+    every b in tiers[i] {
+      any a in tiers[i - 1] { @prefers(a, b) }
+    }
+  } by {
+    prove @order.is_just_deep_enough(depths, @groups[b], 0)
+  }
+
+  prove every i in 0..tiers.size { tiers[i].size > 0 } by {
+    has_every_depth(@order, depths, deepest, i)
   }
 
   tiers
@@ -156,18 +187,32 @@ pub fn Ranking.tiers(self) -> List<List<T>> {
 
 // Returns the items in groups, such that two are tied exactly when they're in the same one.
 pub fn Ranking.tied_groups(self) -> List<List<T>> {
+  claim every item: T {
+    @has(item) == any group in result { group.has(item) }
+  }
+
+  claim every i, first in result {
+    every j, second in result {
+      every a in first {
+        every b in second { @ties(a, b) == (i == j) }
+      }
+    }
+  }
+
   @items().group_by(item => @groups[item]).values()
 }
 
 // Returns a shortest list of statements that implies all the rest. An item that's incomparable with
 // every other isn't in any, so to rebuild the ranking, pass `items()` to `of` as well.
 pub fn Ranking.fewest_statements(self) -> List<Statement<T>> {
+  claim never panics
   claim every said in result { @holds(said) }
 
   // The first item of each group stands for all of it.
   var leaders = Map<Size, T>(), statements = List<Statement<T>>()
   for item, group in @groups {
     invariant every led, leader in leaders { @groups.get(leader) == led }
+    invariant every key, done in @groups { _rest.has(key) or leaders.has(done) }
     invariant every said in statements { @holds(said) }
 
     if leaders.get(group) is some(leader) {
@@ -183,6 +228,7 @@ pub fn Ranking.fewest_statements(self) -> List<Statement<T>> {
     for next in @order.just_below(group) {
       invariant every said in statements { @holds(said) }
 
+      prove has_member(@groups, next)
       follower = leaders.get(next) else panic("every group has an item")
       statements.push(:better(leader, follower))
     }
@@ -309,6 +355,14 @@ pub fn Ranking.stack_above(self, lower: Ranking<T>) -> Ranking<T> fails Overlap<
   var groups = Map<T, Size>()
   put_shifted(edit groups, @groups, lower.order.size())
   put_shifted(edit groups, lower.groups, 0)
+  prove every group in 0..lower.order.size() + @order.size() { has_member(groups, group) } by {
+    if group < lower.order.size() {
+      prove has_member(lower.groups, group)
+    } else {
+      prove has_member(@groups, group - lower.order.size())
+    }
+  }
+
   Ranking { groups, order: Order.stacked(@order, lower.order) }
 }
 
