@@ -72,8 +72,24 @@ pub fn Ranking.by_score<T: Key + Copy + Owned, S: Ordered + Key + Copy + Owned>(
   items: [T],
   score: fn(T) -> S,
 ) -> Ranking<T> {
+  claim every item: T { result.has(item) == items.has(item) }
+  claim every a in items {
+    every b in items {
+      result.prefers(a, b) == (score(a) > score(b)) and result.ties(a, b) == (score(a) == score(b))
+    }
+  }
+
+  distinct = Set.of(items)
   var scores = Map<T, S>()
-  for item in Set.of(items) { scores[item] = score(item) }
+  for item in distinct {
+    invariant every key: T {
+      scores.has(key) == (distinct.has(key) and not _rest.has(key))
+    }
+
+    invariant every key, value in scores { value == score(key) }
+
+    scores[item] = score(item)
+  }
 
   Numbered { groups, values } = number_in_order(scores)
   Ranking { groups, order: Order.chain(values.size) }
@@ -391,12 +407,17 @@ fn put_shifted<T: Key + Copy + Owned>(edit groups: Map<T, Size>, more: Map<T, Si
 // Returns the ranking of just the items that pass the test. Their verdicts don't change, even those
 // that were implied by way of an item that's left out.
 pub fn Ranking.filter(self, keep: fn(T) -> Bool) -> Ranking<T> {
+  claim every item: T { result.has(item) == (@has(item) and keep(item)) }
   claim every a: T, b: T {
     if result.has(a) and result.has(b) { result.compare(a, b) == @compare(a, b) }
   }
 
   var places = Map<T, Pair>()
   for item, group in @groups {
+    invariant every key: T {
+      places.has(key) == (@has(key) and not _rest.has(key) and keep(key))
+    }
+
     invariant every key, place in places { @has(key) and place == (@group_of(key), @group_of(key)) }
 
     if keep(item) { places[item] = (group, group) }

@@ -29,3 +29,8 @@ pub proof fn verdicts_are_distinct(ranking: Ranking<Int>, a: Int, b: Int) {
 pub fn keep_only(ranking: Ranking<Int>, kept: Set<Int>) -> Ranking<Int> {
   ranking.filter(item => kept.has(item))
 }
+
+// This one can stand for any way to give items an Int as their score.
+pub fn score_by(items: [Int], scores: Map<Int, Int>) -> Ranking<Int> {
+  Ranking.by_score(items, item => scores.get(item) else 0)
+}

@@ -70,6 +70,16 @@ test "scores rank every pair, and equal ones tie" {
   expect words.tiers() == [["melon"], ["pear"], ["fig", "yam"]] and words.ties("fig", "yam")
 }
 
+test "each distinct item is scored once" {
+  var scored = List<Int>()
+  _ = Ranking<Int>.by_score([3, 1, 3, 2, 1], item => {
+    scored.push(item)
+    item
+  })
+
+  expect scored == [3, 1, 2]
+}
+
 test "a ranking by score follows the scores" (items: List<Item>, scores: [i8; 7]) {
   facts = items.flat_map(a => items.filter(b => scores[a] >= scores[b]).map(b => (a, b)))
   expect_same(Ranking.by_score(items, item => scores[item]), Model { facts: Set.of(facts) })
