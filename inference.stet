@@ -5,6 +5,7 @@
 // good as. Items that can reach each other are tied, unless a strict statement lies between them.
 
 import graph { Components, Graph }
+import ./chains { is_chain, is_circle_of, was_said }
 import ./numbering { fills_groups, has_member }
 import ./order { Order }
 import ./statement { Statement }
@@ -38,6 +39,8 @@ pub fn infer<T: Key + Copy + Owned>(items: [T], statements: [Statement<T>]) -> I
   claim if succeeds {
     every said in statements { result.holds(said) }
   }
+
+  claim if fails Contradiction { circle } { is_circle_of(circle, statements) }
 
   (groups, group_count) = group_ties(items, statements)
   var lower = List.filled(group_count, List<Size>())
@@ -80,6 +83,7 @@ fn group_ties<T: Key + Copy + Owned>(
   }
 
   claim if succeeds { fills_groups(result.0, result.1) }
+  claim if fails Contradiction { circle } { is_circle_of(circle, statements) }
 
   var nodes = Set.of(items)
   for each in statements {
@@ -91,13 +95,18 @@ fn group_ties<T: Key + Copy + Owned>(
     nodes.position(item) else panic("every item was added")
   }))
 
+  prove every at, each in numbered { is_numbered(each, statements[at], nodes) }
+
   links = graph_of(nodes.size, numbered)
   components = links.strongly_connected_components()
   labels = components.labels
   for each in numbered {
     if each is :better(high, low) and labels[high] == labels[low] {
       circle = circle_through(high, low, links, numbered)
-      fail Contradiction { circle: circle.map(step => step.map(node => copy nodes.key_at(node))) }
+      named = circle.map(step => step.map(node => copy nodes.key_at(node)))
+      prove every at, step in circle { is_numbered(step, named[at], nodes) }
+      prove every step in named { was_said(step, statements) }
+      fail Contradiction { circle: named }
     }
   }
 
@@ -114,6 +123,19 @@ fn group_ties<T: Key + Copy + Owned>(
   }
 
   (groups, components.count)
+}
+
+// Whether the two statements are the same, but that the first has each item's position in `nodes`.
+spec fn is_numbered<T: Key + Copy + Owned>(
+  numbered: Statement<Int>,
+  said: Statement<T>,
+  nodes: Set<T>,
+) -> Bool {
+  (numbered is :better(_, _)) == (said is :better(_, _))
+    and 0 <= numbered.left() < nodes.size
+    and 0 <= numbered.right() < nodes.size
+    and nodes.key_at(numbered.left()) == said.left()
+    and nodes.key_at(numbered.right()) == said.right()
 }
 
 // Returns a node of each component.
@@ -150,18 +172,31 @@ fn circle_through(
   links: Graph,
   statements: [Statement<Int>],
 ) -> List<Statement<Int>> {
+  proved require statements.has(:better(high, low))
+
+  claim is_circle_of(result, statements)
+
   var circle: List<Statement<Int>> = [:better(high, low)]
   if high == low { return circle }
 
   way_back = links.shortest_path(low, node => node == high) else panic("they're in one component")
   stated = Set.of(statements)
-  for at in 1..way_back.size {
-    left = way_back[at - 1]
-    right = way_back[at]
-    circle.push(
-      if stated.has(:better(left, right)) { :better(left, right) } else { :tied(left, right) }
-    )
+  var left = low
+  for right in way_back[1..] {
+    invariant circle.size > 0 and circle[0] == :better(high, low) and is_chain(circle, high, left)
+    invariant every step in circle { was_said(step, statements) }
+
+    step: Statement<Int> = if stated.has(:better(left, right)) {
+      :better(left, right)
+    } else {
+      :tied(left, right)
+    }
+
+    if not step.is_among(stated) { panic("a path only follows statements") }
+    circle.push(step)
+    left = right
   }
 
+  if left != high { panic("a path ends at its goal") }
   circle
 }

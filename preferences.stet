@@ -2,6 +2,7 @@
 
 pub module
 
+import ./chains { is_circle_of }
 import ./conflict
 import ./inference
 import ./numbering { Numbered, fills_groups, has_member, number_in_order }
@@ -58,9 +59,8 @@ pub Ranking<T: Key + Copy + Owned> is Equal {
 // they mention, and any others in `items`, on which it has no view.
 pub fn Ranking.of(statements: [Statement<T>], items: [T] = []) -> Ranking<T>
     fails Contradiction<T> {
-  claim if succeeds {
-    every said in statements { result.holds(said) }
-  }
+  claim if succeeds { result.holds_all(statements) }
+  claim if fails inference.Contradiction { circle } { is_circle_of(circle, statements) }
 
   inference.Inferred { groups, order } = inference.infer(items, statements)
   Ranking { groups, order, stated: copy statements }
@@ -125,6 +125,10 @@ pub fn Ranking.holds(self, said: Statement<T>) -> Bool {
     :better(a, b) => @prefers(a, b)
     :tied(a, b) => @ties(a, b)
   }
+}
+
+pub spec fn Ranking.holds_all(self, statements: [Statement<T>]) -> Bool {
+  every said in statements { @holds(said) }
 }
 
 // Returns the items that nothing is preferred to. Any two of them are tied or incomparable.

@@ -1,6 +1,7 @@
 // Laws that hold of every ranking, however it was made. This file is only here for its proofs.
 
-import ./preferences { Ranking }
+import ./chains { is_circle }
+import ./preferences { Ranking, Statement }
 
 pub proof fn is_transitive(ranking: Ranking<Int>, a: Int, b: Int, c: Int) {
   require ranking.is_at_least(a, b), ranking.is_at_least(b, c)
@@ -22,6 +23,33 @@ pub proof fn verdicts_are_distinct(ranking: Ranking<Int>, a: Int, b: Int) {
       (false, false) => :incomparable
     }
   }
+}
+
+// Statements that could all be true, as they are in `witness`, are never refused.
+pub fn only_contradictions_are_refused(
+  statements: [Statement<Int>],
+  items: [Int],
+  _witness: Ranking<Int>,
+) -> Bool {
+  claim if _witness.holds_all(statements) { result }
+
+  _ = Ranking.of(statements, items) catch refusal {
+    proof if _witness.holds_all(statements) {
+      circle_leads_down(_witness, refusal.circle, refusal.circle.size - 1)
+    }
+
+    return false
+  }
+
+  true
+}
+
+proof fn circle_leads_down(ranking: Ranking<Int>, circle: [Statement<Int>], at: Int) {
+  require is_circle(circle), ranking.holds_all(circle), 0 <= at < circle.size
+
+  claim ranking.prefers(circle[0].left(), circle[at].right())
+
+  if at > 0 { circle_leads_down(ranking, circle, at - 1) }
 }
 
 // A function that takes a closure is only proved for the closures that it's given. This one can
