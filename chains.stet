@@ -1,6 +1,8 @@
 // What it means for statements to follow on from each other. This file is only for claims, and
 // none of it runs.
 
+part proofs/chains
+
 import ./statement { Statement }
 
 // Whether this is one of the statements, counting a tie either way round.
@@ -25,4 +27,21 @@ pub spec fn is_circle<T: Key + Copy>(steps: [Statement<T>]) -> Bool {
 // Whether the steps are a circle, and each is one of the statements.
 pub spec fn is_circle_of<T: Key + Copy>(steps: [Statement<T>], statements: [Statement<T>]) -> Bool {
   is_circle(steps) and every step in steps { was_said(step, statements) }
+}
+
+pub spec data Chain<T> { steps: List<Statement<T>> }
+
+pub spec fn Chain.links<T: Key + Copy>(self, statements: [Statement<T>], from: T, to: T) -> Bool {
+  is_chain(@steps, from, to) and every step in @steps { was_said(step, statements) }
+}
+
+// Whether it follows from the statements that a is at least as good as b.
+pub spec fn implies<T: Key + Copy>(statements: [Statement<T>], a: T, b: T) -> Bool {
+  opaque
+
+  any chain: Chain<T> { chain.links(statements, a, b) }
+}
+
+pub spec fn mentions<T: Key + Copy>(statements: [Statement<T>], item: T) -> Bool {
+  any said in statements { said.left() == item or said.right() == item }
 }

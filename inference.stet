@@ -3,9 +3,17 @@
 //
 // Both come from one graph, with an edge from each item to those that it's stated to be at least as
 // good as. Items that can reach each other are tied, unless a strict statement lies between them.
+//
+// The graph library's components and paths aren't proved. So what the claims here need of them is
+// checked as they're used, and a wrong one is a panic and never a wrong answer.
 
-import graph { Components, Graph }
-import ./chains { is_chain, is_circle_of, was_said }
+part proofs/inference
+
+import graph { Components, Graph, UnionFind }
+import ./chains {
+  by_induction, implies, implies_by_way_of, implies_itself, implies_what_was_said, is_chain,
+  is_circle_of, mentions, was_said,
+}
 import ./numbering { fills_groups, has_member }
 import ./order { Order }
 import ./statement { Statement }
@@ -29,6 +37,15 @@ pub spec fn Inferred.holds(self, said: Statement<T>) -> Bool {
     and if said is :better(_, _) { @order.beats(left, right) } else { left == right }
 }
 
+spec fn ties_are_implied<T: Key + Copy + Owned>(
+  statements: [Statement<T>],
+  groups: Map<T, Size>,
+) -> Bool {
+  every a: T, b: T {
+    if groups.has(a) and groups.get(a) == groups.get(b) { implies(statements, a, b) }
+  }
+}
+
 // The statements may mention items that aren't listed.
 pub fn infer<T: Key + Copy + Owned>(items: [T], statements: [Statement<T>]) -> Inferred<T> {
   claim if succeeds {
@@ -38,6 +55,22 @@ pub fn infer<T: Key + Copy + Owned>(items: [T], statements: [Statement<T>]) -> I
   claim if succeeds { fills_groups(result.groups, result.order.size()) }
   claim if succeeds {
     every said in statements { result.holds(said) }
+  }
+
+  claim if succeeds {
+    every item: T {
+      result.groups.has(item) == (items.has(item) or mentions(statements, item))
+    }
+  }
+
+  claim if succeeds {
+    every a: T, b: T {
+      if result.groups.get(a) is some(high)
+          and result.groups.get(b) is some(low)
+          and result.order.is_at_least(high, low) {
+        implies(statements, a, b)
+      }
+    }
   }
 
   claim if fails Contradiction { circle } { is_circle_of(circle, statements) }
@@ -51,6 +84,11 @@ pub fn infer<T: Key + Copy + Owned>(items: [T], statements: [Statement<T>]) -> I
         and if done is :better(_, _) { lower[high].has(low) } else { high == low }
     }
 
+    invariant every high, beaten in lower {
+      every low in beaten { implies_of_groups(statements, groups, high, low) }
+    }
+
+    proof groups_of_said(statements, groups, said)
     match said {
       :better(left, right) => lower[groups[left]].push(groups[right])
       :tied(left, right) => if groups[left] != groups[right] {
@@ -66,7 +104,27 @@ pub fn infer<T: Key + Copy + Owned>(items: [T], statements: [Statement<T>]) -> I
       every low in lower[high] { order.beats(high, low) }
     }
 
+    invariant every high: Int, low: Int {
+      if order.beats(high, low) { implies_of_groups(statements, groups, high, low) }
+    }
+
+    prove every middle in beaten {
+      every low: Int {
+        if order.beats(middle, low) { implies_of_groups(statements, groups, group, low) }
+      }
+    } by {
+      groups_by_way_of(statements, groups, group, middle, low)
+    }
+
     order.push(beaten)
+  }
+
+  prove every a: T, b: T {
+    if groups.get(a) is some(high) and groups.get(b) is some(low) and order.beats(high, low) {
+      implies(statements, a, b)
+    }
+  } by {
+    unfold implies_of_groups(statements, groups, groups[a], groups[b])
   }
 
   Inferred { groups, order }
@@ -83,10 +141,21 @@ fn group_ties<T: Key + Copy + Owned>(
   }
 
   claim if succeeds { fills_groups(result.0, result.1) }
+  claim if succeeds { ties_are_implied(statements, result.0) }
+  claim if succeeds {
+    every item: T {
+      result.0.has(item) == (items.has(item) or mentions(statements, item))
+    }
+  }
+
   claim if fails Contradiction { circle } { is_circle_of(circle, statements) }
 
   var nodes = Set.of(items)
-  for each in statements {
+  for at, each in statements {
+    invariant every item: T {
+      nodes.has(item) == (items.has(item) or mentions(statements[..at], item))
+    }
+
     nodes.add(each.left())
     nodes.add(each.right())
   }
@@ -111,9 +180,13 @@ fn group_ties<T: Key + Copy + Owned>(
   }
 
   leaders = leaders_of(components)
+  check_ties(labels, leaders, numbered)
   var groups = Map<T, Size>()
   for node in 0..nodes.size {
     invariant every done in 0..node { groups.get(nodes.key_at(done)) == Int(labels[done]) }
+    invariant every item: T {
+      groups.has(item) == (nodes.position(item) is some(done) and done < node)
+    }
 
     groups[nodes.key_at(node)] = labels[node]
   }
@@ -122,20 +195,59 @@ fn group_ties<T: Key + Copy + Owned>(
     prove groups.get(nodes.key_at(leaders[group])) == group
   }
 
+  prove every a: T, b: T {
+    if groups.has(a) and groups.get(a) == groups.get(b) { implies(statements, a, b) }
+  } by {
+    if nodes.position(a) is some(from) and nodes.position(b) is some(to) {
+      prove labels[from] == labels[to]
+      implies_by_name(numbered, statements, nodes, from, to)
+    }
+  }
+
   (groups, components.count)
 }
 
-// Whether the two statements are the same, but that the first has each item's position in `nodes`.
-spec fn is_numbered<T: Key + Copy + Owned>(
-  numbered: Statement<Int>,
-  said: Statement<T>,
-  nodes: Set<T>,
-) -> Bool {
-  (numbered is :better(_, _)) == (said is :better(_, _))
-    and 0 <= numbered.left() < nodes.size
-    and 0 <= numbered.right() < nodes.size
-    and nodes.key_at(numbered.left()) == said.left()
-    and nodes.key_at(numbered.right()) == said.right()
+// Panics unless the nodes that share a label are linked by ties.
+fn check_ties(labels: [u32], leaders: [Size], statements: [Statement<Int>]) {
+  claim every a in 0..labels.size {
+    every b in 0..labels.size {
+      if labels[a] == labels[b] { implies(statements, a, b) }
+    }
+  }
+
+  var tied = UnionFind.new()
+  prove every a: Int { implies(statements, a, a) } by { implies_itself(statements, a) }
+  for each in statements {
+    invariant every a: Int, b: Int {
+      if tied.smallest_in_set(a) == tied.smallest_in_set(b) { implies(statements, a, b) }
+    }
+
+    if each is :tied(left, right) {
+      _ = tied.union(left, right)
+      prove every a: Int, b: Int {
+        if tied.smallest_in_set(a) == tied.smallest_in_set(b) { implies(statements, a, b) }
+      } by {
+        implies_what_was_said(statements, each)
+        implies_by_way_of(statements, a, left, right)
+        implies_by_way_of(statements, a, right, left)
+        implies_by_way_of(statements, a, left, b)
+        implies_by_way_of(statements, a, right, b)
+      }
+    }
+  }
+
+  roots = tied.labels(labels.size)
+  for node, label in labels {
+    invariant every done in 0..node {
+      labels[done] < leaders.size
+        and leaders[labels[done]] < roots.size
+        and roots[done] == roots[leaders[labels[done]]]
+    }
+
+    if roots[node] != roots[leaders[label]] {
+      panic("a component with no strict statement is linked by ties")
+    }
+  }
 }
 
 // Returns a node of each component.

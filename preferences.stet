@@ -2,7 +2,9 @@
 
 pub module
 
-import ./chains { is_circle_of }
+part proofs/preferences
+
+import ./chains { by_induction, implies, is_circle_of, mentions }
 import ./conflict
 import ./inference
 import ./numbering { Numbered, fills_groups, has_member, number_in_order }
@@ -59,7 +61,16 @@ pub Ranking<T: Key + Copy + Owned> is Equal {
 // they mention, and any others in `items`, on which it has no view.
 pub fn Ranking.of(statements: [Statement<T>], items: [T] = []) -> Ranking<T>
     fails Contradiction<T> {
-  claim if succeeds { result.holds_all(statements) }
+  claim if succeeds {
+    result.holds_all(statements) and result.follows_from(statements)
+  }
+
+  claim if succeeds {
+    every item: T {
+      result.has(item) == (items.has(item) or mentions(statements, item))
+    }
+  }
+
   claim if fails inference.Contradiction { circle } { is_circle_of(circle, statements) }
 
   inference.Inferred { groups, order } = inference.infer(items, statements)
@@ -129,6 +140,23 @@ pub fn Ranking.holds(self, said: Statement<T>) -> Bool {
 
 pub spec fn Ranking.holds_all(self, statements: [Statement<T>]) -> Bool {
   every said in statements { @holds(said) }
+}
+
+// Whether a chain of the statements lies behind each preference, and each tie in both directions.
+pub spec fn Ranking.follows_from(self, statements: [Statement<T>]) -> Bool {
+  every a: T, b: T {
+    if @is_at_least(a, b) { implies(statements, a, b) }
+  }
+}
+
+// Whether this ranking has every item, preference and tie of the other.
+pub spec fn Ranking.includes(self, other: Ranking<T>) -> Bool {
+  (every item: T {
+    if other.has(item) { @has(item) }
+  })
+    and every a: T, b: T {
+      (if other.prefers(a, b) { @prefers(a, b) }) and (if other.ties(a, b) { @ties(a, b) })
+    }
 }
 
 // Returns the items that nothing is preferred to. Any two of them are tied or incomparable.

@@ -1,7 +1,7 @@
 // Laws that hold of every ranking, however it was made. This file is only here for its proofs.
 
 import ./chains { is_circle }
-import ./preferences { Ranking, Statement }
+import ./preferences { Ranking, Statement, includes_what_follows }
 
 pub proof fn is_transitive(ranking: Ranking<Int>, a: Int, b: Int, c: Int) {
   require ranking.is_at_least(a, b), ranking.is_at_least(b, c)
@@ -22,6 +22,18 @@ pub proof fn verdicts_are_distinct(ranking: Ranking<Int>, a: Int, b: Int) {
       (false, true) => :worse
       (false, false) => :incomparable
     }
+  }
+}
+
+// A ranking puts no words in its author's mouth: whoever holds the statements holds all of it. So
+// a pair that they could leave incomparable is never reported as a tie or a preference.
+pub proof fn nothing_is_made_up(statements: [Statement<Int>], items: [Int], other: Ranking<Int>) {
+  require other.holds_all(statements), every item in items { other.has(item) }
+
+  claim if Ranking.of(statements, items) returns ranking { other.includes(ranking) }
+
+  if Ranking.of(statements, items) returns ranking {
+    includes_what_follows(other, ranking, statements)
   }
 }
 
