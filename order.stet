@@ -84,6 +84,11 @@ pub fn Order.beaten_by(self, groups: [Size]) -> BitSet {
   beaten
 }
 
+// Whether a beats b with no other group in between.
+pub spec fn Order.is_just_above(self, a: Int, b: Int) -> Bool {
+  @beats(a, b) and not any between in 0..@size() { @beats(a, between) and @beats(between, b) }
+}
+
 // Returns the groups that this one beats with no other in between.
 pub fn Order.just_below(self, group: Size) -> List<Size> {
   proved require group < @size()
@@ -96,6 +101,9 @@ pub fn Order.just_below(self, group: Size) -> List<Size> {
     every b in result { not @beats(a, b) }
   }
 
+  claim every b: Size { result.has(b) == @is_just_above(group, b) }
+  claim result.all_distinct(next => next)
+
   // Going down, a group that's in between is always met before the ones that it beats.
   var nearest = List<Size>(), implied = BitSet.new()
   for other in reverse 0..group {
@@ -103,6 +111,7 @@ pub fn Order.just_below(self, group: Size) -> List<Size> {
       next >= other and @beats(group, next) and not implied.has(next)
     }
 
+    invariant nearest.all_distinct(next => next)
     invariant every b: Int { implied.has(b) == nearest.any(next => @beats(next, b)) }
     invariant every b in other..group {
       if @beats(group, b) { implied.has(b) or nearest.has(b) }

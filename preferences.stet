@@ -4,7 +4,10 @@ pub module
 
 part proofs/preferences
 
-import ./chains { by_induction, implies, is_circle_of, mentions }
+import ./chains {
+  by_induction, implies, implies_by_way_of, implies_itself, implies_what_was_said, is_circle_of,
+  mentions,
+}
 import ./conflict
 import ./inference
 import ./numbering { Numbered, fills_groups, has_member, number_in_order }
@@ -254,14 +257,19 @@ pub fn Ranking.tied_groups(self) -> List<List<T>> {
 // every other isn't in any, so to rebuild the ranking, pass `items()` to `of` as well.
 pub fn Ranking.fewest_statements(self) -> List<Statement<T>> {
   claim never panics
-  claim every said in result { @holds(said) }
+  claim @holds_all(result) and @follows_from(result)
+  claim every at in 0..result.size { not @follows_from(result.without(at)) }
 
   // The first item of each group stands for all of it.
   var leaders = Map<Size, T>(), statements = List<Statement<T>>()
   for item, group in @groups {
-    invariant every led, leader in leaders { @groups.get(leader) == led }
-    invariant every key, done in @groups { _rest.has(key) or leaders.has(done) }
-    invariant every said in statements { @holds(said) }
+    invariant @are_leaders(leaders) and @are_all_needed(statements, leaders)
+    invariant every key: T {
+      if @has(key) and not _rest.has(key) { @is_led(key, statements, leaders) }
+    }
+
+    invariant every _, leader in leaders { not _rest.has(leader) }
+    invariant every said in statements { said is :tied(_, key) and not _rest.has(key) }
 
     if leaders.get(group) is some(leader) {
       statements.push(:tied(leader, item))
@@ -270,16 +278,47 @@ pub fn Ranking.fewest_statements(self) -> List<Statement<T>> {
     }
   }
 
+  prove every group in 0..@order.size() { leaders.has(group) } by {
+    prove has_member(@groups, group)
+  }
+
   for group, leader in leaders {
-    invariant every said in statements { @holds(said) }
+    invariant @are_all_needed(statements, leaders)
+    invariant every key: T {
+      if @has(key) { @is_led(key, statements, leaders) }
+    }
 
-    for next in @order.just_below(group) {
-      invariant every said in statements { @holds(said) }
+    invariant every done, _ in leaders {
+      _rest.has(done) or @is_linked_down(done, statements, leaders)
+    }
 
-      prove has_member(@groups, next)
+    invariant every said in statements {
+      if said is :better(key, _) { not _rest.has(@group_of(key)) }
+    }
+
+    spec before = statements
+    nearest = @order.just_below(group)
+    for at, next in nearest {
+      invariant statements.size == before.size + at and statements[..before.size] == before
+      invariant every done in 0..at {
+        statements[before.size + done] == :better(leader, leaders[nearest[done]])
+      }
+
       follower = leaders.get(next) else panic("every group has an item")
       statements.push(:better(leader, follower))
     }
+
+    prove every said in before { statements.has(said) }
+    prove every i in before.size..statements.size {
+      statements[i] == :better(leader, leaders[nearest[i - before.size]])
+    }
+
+    prove every next in nearest { statements.has(:better(leader, leaders[next])) }
+  }
+
+  proof leaders_imply_all(self, statements, leaders)
+  prove every at in 0..statements.size { not @follows_from(statements.without(at)) } by {
+    cannot_be_spared(self, statements, leaders, at)
   }
 
   statements

@@ -74,6 +74,7 @@ test "every way to speak of the pairs of four items gives the model's answer" {
 
     expect is_consistent(said)
     expect_same(ranking, model_of(said, [0, 1, 2, 3]))
+    expect ranking.fewest_statements().size <= said.size
     distinct.add(pairs.flat_map(((a, b)) => [ranking.is_at_least(a, b), ranking.is_at_least(b, a)]))
   }
 
