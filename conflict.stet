@@ -1,5 +1,6 @@
 // Says who is responsible for a merge that was refused.
 
+import ./chains { was_said }
 import ./statement { Statement }
 
 // Which of the two rankings in `first.merge(second)` a statement comes from.
@@ -17,12 +18,26 @@ Conflict<T: Shown> is Shown {
   }
 }
 
-// Each statement in the circle has to be in one of the two lists.
+// Whether the source names just the lists that have the statement.
+pub spec fn Citation.is_right<T: Key + Copy>(
+  self,
+  first: [Statement<T>],
+  second: [Statement<T>],
+) -> Bool {
+  was_said(@statement, first) == (@source != :second)
+    and was_said(@statement, second) == (@source != :first)
+}
+
 pub fn attribute<T: Key + Copy + Owned>(
   circle: [Statement<T>],
   first: [Statement<T>],
   second: [Statement<T>],
 ) -> Conflict<T> {
+  proved require every said in circle { was_said(said, first) or was_said(said, second) }
+
+  claim result.circle.map(step => step.statement) == circle
+  claim every step in result.circle { step.is_right(first, second) }
+
   (in_first, in_second) = (Set.of(first), Set.of(second))
   cited = circle.map(statement => {
     source: Source = match (statement.is_among(in_first), statement.is_among(in_second)) {

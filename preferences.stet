@@ -5,8 +5,8 @@ pub module
 part proofs/preferences
 
 import ./chains {
-  by_induction, implies, implies_by_way_of, implies_itself, implies_what_was_said, is_circle_of,
-  mentions,
+  by_induction, implies, implies_by_way_of, implies_itself, implies_what_was_said, is_circle,
+  is_circle_of, was_said, mentions,
 }
 import ./conflict
 import ./inference
@@ -54,6 +54,7 @@ pub type Ranking<T: Key + Copy + Owned> {
 }
   claim every _, group in @groups { group < @order.size() }
   claim fills_groups(@groups, @order.size())
+  claim if @stated is some(statements) { @holds_all(statements) and @follows_from(statements) }
 
 // Two rankings are equal if they have the same items and verdicts, however those were stated.
 pub Ranking<T: Key + Copy + Owned> is Equal {
@@ -74,6 +75,7 @@ pub fn Ranking.of(statements: [Statement<T>], items: [T] = []) -> Ranking<T>
     }
   }
 
+  claim if succeeds { result.grounds() == statements }
   claim if fails inference.Contradiction { circle } { is_circle_of(circle, statements) }
 
   inference.Inferred { groups, order } = inference.infer(items, statements)
@@ -169,6 +171,16 @@ pub fn Ranking.best(self) -> List<T> {
   }
 
   beaten = @order.beaten_by(@groups.values())
+  prove every item, group in @groups {
+    if beaten.has(group) {
+      any other in @items() { @prefers(other, item) }
+    }
+  } by {
+    if @groups.values().find_where(above => @order.beats(above, group)) is some(at) {
+      prove @prefers(@items()[at], item)
+    }
+  }
+
   @items().filter(item => not beaten.has(@groups[item]))
 }
 
@@ -376,17 +388,65 @@ fn Ranking.place_in_both(self, other: Ranking<T>, item: T) -> Pair? {
 // Returns the items, preferences and ties of both rankings, with all that they imply together. It's
 // refused if that would reverse a strict preference, or turn one into a tie.
 pub fn Ranking.merge(self, other: Ranking<T>) -> Ranking<T> fails Conflict<T> {
+  claim if succeeds { result.includes(self) and result.includes(other) }
+  claim if succeeds {
+    every item: T { result.has(item) == (@has(item) or other.has(item)) }
+  }
+
+  // It adds nothing that could be avoided.
+  claim if succeeds {
+    every wider: Ranking<T> {
+      if wider.includes(self) and wider.includes(other) { wider.includes(result) }
+    }
+  }
+
+  // A later refusal quotes the same words.
+  claim if succeeds {
+    every said: Statement<T> {
+      result.grounds().has(said) == (@grounds().has(said) or other.grounds().has(said))
+    }
+  }
+
+  claim if fails conflict.Conflict { circle } {
+    is_circle(circle.map(step => step.statement))
+      and every step in circle { step.is_right(@grounds(), other.grounds()) }
+  }
+
+  // Nobody is blamed for a view that they don't hold.
+  claim if fails conflict.Conflict { circle } {
+    every step in circle {
+      (step.source == :second or @holds(step.statement))
+        and (step.source == :first or other.holds(step.statement))
+    }
+  }
+
   (ours, theirs) = (@grounds(), other.grounds())
 
   // Repeats are dropped, or merging rankings that share a past would double them each time.
   statements = Set.of(ours + theirs).into_list()
-  Ranking.of(statements, @items() + other.items()) catch contradiction {
+  prove every said: Statement<T> { statements.has(said) == (ours.has(said) or theirs.has(said)) }
+  merged = Ranking.of(statements, @items() + other.items()) catch contradiction {
     fail conflict.attribute(contradiction.circle, ours, theirs)
   }
+
+  prove every item: T { merged.has(item) == (@has(item) or other.has(item)) }
+  proof includes_what_follows(merged, self, ours)
+  proof includes_what_follows(merged, other, theirs)
+  prove every wider: Ranking<T> {
+    if wider.includes(self) and wider.includes(other) { wider.includes(merged) }
+  } by {
+    includes_what_follows(wider, merged, statements)
+  }
+
+  merged
 }
 
 // Returns statements that imply all of the ranking, in their author's words where it has those.
-fn Ranking.grounds(self) -> List<Statement<T>> { @stated else @fewest_statements() }
+fn Ranking.grounds(self) -> List<Statement<T>> {
+  claim @holds_all(result) and @follows_from(result)
+
+  @stated else @fewest_statements()
+}
 
 // Returns this ranking's items, with each pair that it ties compared as `tiebreaker` compares it. A
 // pair that's incomparable here stays so.

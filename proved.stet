@@ -37,7 +37,7 @@ pub proof fn nothing_is_made_up(statements: [Statement<Int>], items: [Int], othe
   }
 }
 
-// Statements that could all be true, as they are in `witness`, are never refused.
+// Statements that could all be true, as they are in `_witness`, are never refused.
 pub fn only_contradictions_are_refused(
   statements: [Statement<Int>],
   items: [Int],
@@ -48,6 +48,26 @@ pub fn only_contradictions_are_refused(
   _ = Ranking.of(statements, items) catch refusal {
     proof if _witness.holds_all(statements) {
       circle_leads_down(_witness, refusal.circle, refusal.circle.size - 1)
+    }
+
+    return false
+  }
+
+  true
+}
+
+// Two rankings that could be reconciled, as they are in `_witness`, are always merged.
+pub fn only_conflicts_are_refused(
+  first: Ranking<Int>,
+  second: Ranking<Int>,
+  _witness: Ranking<Int>,
+) -> Bool {
+  claim if _witness.includes(first) and _witness.includes(second) { result }
+
+  _ = first.merge(second) catch refusal {
+    spec circle = refusal.circle.map(step => step.statement)
+    proof if _witness.includes(first) and _witness.includes(second) {
+      circle_leads_down(_witness, circle, circle.size - 1)
     }
 
     return false
