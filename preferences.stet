@@ -2,7 +2,7 @@
 
 pub module
 
-part proofs/preferences
+part proofs/distance, proofs/preferences
 
 import ./chains {
   by_induction, implies, implies_by_way_of, implies_itself, implies_what_was_said, is_circle,
@@ -58,7 +58,12 @@ pub type Ranking<T: Key + Copy + Owned> {
 
 // Two rankings are equal if they have the same items and verdicts, however those were stated.
 pub Ranking<T: Key + Copy + Owned> is Equal {
-  fn equals(self, other: Self) -> Bool { @size() == other.size() and @distance(other) == 0 }
+  fn equals(self, other: Self) -> Bool {
+    claim result == every a: T, b: T { @compare(a, b) == other.compare(a, b) }
+
+    proof same_verdicts_same_size(self, other)
+    @size() == other.size() and @distance(other) == 0
+  }
 }
 
 // Returns the ranking that holds these statements and all that they imply. It has the items that
@@ -340,23 +345,66 @@ pub fn Ranking.fewest_statements(self) -> List<Statement<T>> {
 // preference is 1 away from a tie or a gap and 2 from its reverse, and a tie is 2 away from a gap.
 // An item that only one of them has counts 1, besides the preferences and ties that it's in.
 pub fn Ranking.distance(self, other: Ranking<T>) -> Int {
-  // Items that are tied in both rankings differ in the same ways, so they're counted together.
-  var counts = Map<Pair, Int>()
-  for item, group in @groups { counts.increment((group, other.group_of(item))) }
-  for item, group in other.groups {
-    if not @has(item) { counts.increment((no_group, group)) }
-  }
+  spec items = @items_with(other)
 
+  claim result == items.sum(a => items.count(b => @is_at_least(a, b) != other.is_at_least(a, b)))
+  claim (result == 0) == every a: T, b: T { @compare(a, b) == other.compare(a, b) }
+
+  // Items that are tied in both rankings differ in the same ways, so they're counted together.
+  counts = @count_places(other)
+  spec entries = counts.entry_list()
   var total = 0
   for a, a_count in counts {
+    invariant total == entries[..counts.size - _rest.size()].sum(
+      entry => entry.value * differences(@order, other.order, entry.key, entries)
+    )
+
+    spec before = total
     for b, b_count in counts {
+      invariant total
+        == before
+          + a_count * differences(@order, other.order, a, entries[..counts.size - _rest.size()])
+
       if @order.is_at_least(a.0, b.0) != other.order.is_at_least(a.1, b.1) {
         total += a_count * b_count
       }
     }
   }
 
+  proof counts_add_up(self, other, counts)
+  proof no_distance_is_no_difference(self, other)
   total
+}
+
+// The items of either ranking, each once.
+pub spec fn Ranking.items_with(self, other: Ranking<T>) -> [T] {
+  @items() + other.items().filter(item => not @has(item))
+}
+
+// Returns how many items each pair of a group of this ranking and a group of the other has.
+fn Ranking.count_places(self, other: Ranking<T>) -> Map<Pair, Int> {
+  claim is_tally(result, @places(other, @items_with(other)))
+
+  var counts = Map<Pair, Int>()
+  for item, group in @groups {
+    invariant is_tally(counts, @places(other, @items()[..@size() - _rest.size()]))
+
+    counts.increment((group, other.group_of(item)))
+  }
+
+  for item, group in other.groups {
+    invariant is_tally(
+      counts,
+      @places(
+        other,
+        @items() + other.items()[..other.size() - _rest.size()].filter(key => not @has(key)),
+      ),
+    )
+
+    if not @has(item) { counts.increment((no_group, group)) }
+  }
+
+  counts
 }
 
 // Returns what two rankings agree on: the items that both have, and each preference or tie that

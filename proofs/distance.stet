@@ -1,0 +1,197 @@
+// Why counting items by their places, as `distance` does, gives the number of pairs that differ.
+
+part of preferences
+
+spec fn Ranking.place_of(self, other: Ranking<T>, item: T) -> Pair {
+  (@group_of(item), other.group_of(item))
+}
+
+spec fn Ranking.places(self, other: Ranking<T>, items: [T]) -> [Pair] {
+  items.map(item => @place_of(other, item))
+}
+
+spec fn is_tally(counts: Map<Pair, Int>, places: [Pair]) -> Bool {
+  every place: Pair { (counts.get(place) else 0) == places.count_of(place) }
+}
+
+spec fn differs(first: Order, second: Order, a: Pair, b: Pair) -> Bool {
+  is_at_least_in(first, a.0, b.0) != is_at_least_in(second, a.1, b.1)
+}
+
+// A proof's numbers have no limit, so they're tested before they're passed to code.
+spec fn is_at_least_in(order: Order, a: Int, b: Int) -> Bool {
+  0 <= a < order.size() and 0 <= b < order.size() and order.is_at_least(a, b)
+}
+
+// The number of tallied items with which an item at this place makes a pair that differs.
+spec fn differences(
+  first: Order,
+  second: Order,
+  place: Pair,
+  entries: [MapEntry<Pair, Int>],
+) -> Int {
+  entries.sum(entry => entry.value * Int(differs(first, second, place, entry.key)))
+}
+
+proof fn sum_by_count(entries: [MapEntry<Pair, Int>], places: [Pair], f: fn(Pair) -> Int) {
+  require entries.all_distinct(entry => entry.key)
+  require every place in places {
+    any entry in entries { entry.key == place }
+  }
+
+  decreases places.size
+
+  claim entries.sum(entry => places.count_of(entry.key) * f(entry.key)) == places.sum(f)
+
+  if places.last() is some(last) {
+    before = places[..places.size - 1]
+    sum_by_count(entries, before, f)
+    if entries.find_where(entry => entry.key == last) is some(at) {
+      sum_differs_at(
+        entries,
+        at,
+        entry => places.count_of(entry.key) * f(entry.key),
+        entry => before.count_of(entry.key) * f(entry.key),
+      )
+    }
+  }
+}
+
+proof fn sum_by_tally(counts: Map<Pair, Int>, places: [Pair], f: fn(Pair) -> Int) {
+  require is_tally(counts, places)
+
+  claim counts.entry_list().sum(entry => entry.value * f(entry.key)) == places.sum(f)
+
+  prove every place in places { counts.has(place) } by { prove places.count_of(place) > 0 }
+
+  sum_by_count(counts.entry_list(), places, f)
+  sum_same(
+    counts.entry_list(),
+    entry => entry.value * f(entry.key),
+    entry => places.count_of(entry.key) * f(entry.key),
+  )
+}
+
+proof fn counts_add_up<T: Key + Copy + Owned>(
+  first: Ranking<T>,
+  second: Ranking<T>,
+  counts: Map<Pair, Int>,
+) {
+  spec items = first.items_with(second)
+  spec entries = counts.entry_list()
+
+  require is_tally(counts, first.places(second, items))
+
+  claim entries.sum(
+    entry => entry.value * differences(first.order, second.order, entry.key, entries)
+  ) == items.sum(a => items.count(b => first.is_at_least(a, b) != second.is_at_least(a, b)))
+
+  sum_by_places(
+    first,
+    second,
+    counts,
+    items,
+    place => differences(first.order, second.order, place, entries),
+  )
+  prove every a in items {
+    differences(first.order, second.order, first.place_of(second, a), entries)
+      == items.count(b => first.is_at_least(a, b) != second.is_at_least(a, b))
+  } by {
+    sum_by_places(
+      first,
+      second,
+      counts,
+      items,
+      place => Int(differs(first.order, second.order, first.place_of(second, a), place)),
+    )
+    count_by_places(first, second, items, a)
+  }
+
+  sum_same(
+    items,
+    a => differences(first.order, second.order, first.place_of(second, a), entries),
+    a => items.count(b => first.is_at_least(a, b) != second.is_at_least(a, b)),
+  )
+}
+
+proof fn sum_by_places<T: Key + Copy + Owned>(
+  first: Ranking<T>,
+  second: Ranking<T>,
+  counts: Map<Pair, Int>,
+  items: [T],
+  f: fn(Pair) -> Int,
+) {
+  require is_tally(counts, first.places(second, items))
+
+  claim counts.entry_list().sum(entry => entry.value * f(entry.key))
+    == items.sum(item => f(first.place_of(second, item)))
+
+  sum_by_tally(counts, first.places(second, items), f)
+  sum_of_places(first, second, items, f)
+}
+
+proof fn sum_of_places<T: Key + Copy + Owned>(
+  first: Ranking<T>,
+  second: Ranking<T>,
+  items: [T],
+  f: fn(Pair) -> Int,
+) {
+  claim first.places(second, items).sum(f) == items.sum(item => f(first.place_of(second, item)))
+
+  if items.size > 0 { sum_of_places(first, second, items[..items.size - 1], f) }
+}
+
+proof fn count_by_places<T: Key + Copy + Owned>(
+  first: Ranking<T>,
+  second: Ranking<T>,
+  items: [T],
+  a: T,
+) {
+  claim items.sum(
+    b => Int(
+      differs(first.order, second.order, first.place_of(second, a), first.place_of(second, b))
+    )
+  ) == items.count(b => first.is_at_least(a, b) != second.is_at_least(a, b))
+
+  if items.size > 0 { count_by_places(first, second, items[..items.size - 1], a) }
+}
+
+proof fn no_distance_is_no_difference<T: Key + Copy + Owned>(
+  first: Ranking<T>,
+  second: Ranking<T>,
+) {
+  spec items = first.items_with(second)
+  spec total = items.sum(a => items.count(b => first.is_at_least(a, b) != second.is_at_least(a, b)))
+
+  claim (total == 0) == every a: T, b: T { first.compare(a, b) == second.compare(a, b) }
+
+  prove every item: T { items.has(item) == (first.has(item) or second.has(item)) }
+  prove (total == 0) == every a in items {
+    every b in items { first.is_at_least(a, b) == second.is_at_least(a, b) }
+  }
+
+  if total == 0 {
+    prove every a: T, b: T { first.is_at_least(a, b) == second.is_at_least(a, b) }
+    prove every a: T, b: T { first.compare(a, b) == second.compare(a, b) } by {
+      prove first.is_at_least(a, a) == second.is_at_least(a, a)
+        and first.is_at_least(b, b) == second.is_at_least(b, b)
+      prove first.is_at_least(a, b) == second.is_at_least(a, b)
+        and first.is_at_least(b, a) == second.is_at_least(b, a)
+    }
+  }
+}
+
+proof fn same_verdicts_same_size<T: Key + Copy + Owned>(first: Ranking<T>, second: Ranking<T>) {
+  claim if every a: T, b: T { first.compare(a, b) == second.compare(a, b) } {
+    first.size() == second.size()
+  }
+
+  if every a: T, b: T { first.compare(a, b) == second.compare(a, b) } {
+    prove every item: T { first.has(item) == second.has(item) } by {
+      prove first.compare(item, item) == second.compare(item, item)
+    }
+
+    pigeonhole(first.groups.keys(), item => item, second.groups.keys())
+    pigeonhole(second.groups.keys(), item => item, first.groups.keys())
+  }
+}
