@@ -122,6 +122,7 @@ pub fn Ranking.has(self, item: T) -> Bool { @groups.has(item) }
 
 pub fn Ranking.items(self) -> List<T> {
   claim every item: T { result.has(item) == @has(item) }
+  claim result.size == @size() and result.all_distinct(item => item)
 
   @groups.keys()
 }
@@ -532,6 +533,10 @@ fn Ranking.group_of(self, item: T) -> Int { @groups.get(item) else no_group }
 // Returns the items of both rankings, with each of this one's preferred to each of `lower`'s.
 pub fn Ranking.stack_above(self, lower: Ranking<T>) -> Ranking<T> fails Overlap<T> {
   claim fails == any item in @items() { lower.has(item) }
+  claim if fails Overlap { items } {
+    every item: T { items.has(item) == (@has(item) and lower.has(item)) }
+  }
+
   claim if succeeds {
     every item: T { result.has(item) == (@has(item) or lower.has(item)) }
   }

@@ -1,4 +1,5 @@
 import preferences { Ranking }
+import ./history { History }
 import ./model { Item, Person, all_pairs, model_of }
 
 test "an item's tier is set by the longest chain above it" {
@@ -54,5 +55,41 @@ test "the fewest statements imply the rest, and none can be spared" (person: Per
   expect fewest.size <= person.statements().size
   for at in 0..fewest.size {
     expect model_of(fewest[..at] + fewest[at + 1..], ranking.items()) != model
+  }
+}
+
+fn first_met(items: [Item]) -> List<Item> {
+  var met = List<Item>()
+  for item in items { met.push_unique(item) }
+
+  met
+}
+
+test "a ranking meets the listed items first, and then those in its statements" (person: Person) {
+  mentioned = person.statements().flat_map(said => [said.left(), said.right()])
+  expect person.ranking().items() == first_met(person.shown + mentioned)
+  expect Ranking.by_score(mentioned, item => item).items() == first_met(mentioned)
+}
+
+test "combining rankings keeps their items in order, the first one's first" (
+  ann: History,
+  bob: History,
+) {
+  (a, b) = (ann.made().ranking, bob.made().ranking)
+  rest = b.filter(item => not a.has(item))
+  expect rest.items() == b.items().filter(item => not a.has(item))
+  expect a.agreement(b).items() == a.items().filter(item => b.has(item))
+  expect a.break_ties(b).items() == a.items()
+  expect a.stack_above(rest).items() == a.items() + rest.items()
+  expect a.product(b).items() == a.items().flat_map(x => b.items().map(y => (x, y)))
+
+  merged = a.merge(b) catch _ { return }
+  expect merged.items() == a.items() + rest.items()
+}
+
+test "the best items, each tier and each group are in the order of the items" (history: History) {
+  ranking = history.made().ranking
+  for listed in [ranking.best()] + ranking.tiers() + ranking.tied_groups() {
+    expect listed == ranking.items().filter(item => listed.has(item))
   }
 }
