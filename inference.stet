@@ -119,14 +119,6 @@ pub fn infer<T: Key + Copy + Owned>(items: [T], statements: [Statement<T>]) -> I
     order.push(beaten)
   }
 
-  prove every a: T, b: T {
-    if groups.get(a) is some(high) and groups.get(b) is some(low) and order.beats(high, low) {
-      implies(statements, a, b)
-    }
-  } by {
-    unfold implies_of_groups(statements, groups, groups[a], groups[b])
-  }
-
   Inferred { groups, order }
 }
 
@@ -216,34 +208,28 @@ fn check_ties(labels: [u32], leaders: [Size], statements: [Statement<Int>]) {
   }
 
   var tied = UnionFind.new()
-  prove every a: Int { implies(statements, a, a) } by { implies_itself(statements, a) }
+  prove every a: Int { implies(statements, a, a) }
   for each in statements {
+    // Nodes only share a set if a chain of the statements leads from each to the other.
     invariant every a: Int, b: Int {
       if tied.smallest_in_set(a) == tied.smallest_in_set(b) { implies(statements, a, b) }
     }
 
     if each is :tied(left, right) {
       _ = tied.union(left, right)
+
+      // A chain between the two sets crosses the new tie.
       prove every a: Int, b: Int {
         if tied.smallest_in_set(a) == tied.smallest_in_set(b) { implies(statements, a, b) }
       } by {
         implies_what_was_said(statements, each)
         implies_by_way_of(statements, a, left, right)
-        implies_by_way_of(statements, a, right, left)
-        implies_by_way_of(statements, a, left, b)
-        implies_by_way_of(statements, a, right, b)
       }
     }
   }
 
   roots = tied.labels(labels.size)
   for node, label in labels {
-    invariant every done in 0..node {
-      labels[done] < leaders.size
-        and leaders[labels[done]] < roots.size
-        and roots[done] == roots[leaders[labels[done]]]
-    }
-
     if roots[node] != roots[leaders[label]] {
       panic("a component with no strict statement is linked by ties")
     }
@@ -296,7 +282,6 @@ fn circle_through(
   var left = low
   for right in way_back[1..] {
     invariant circle.size > 0 and circle[0] == :better(high, low) and is_chain(circle, high, left)
-    invariant every step in circle { was_said(step, statements) }
 
     step: Statement<Int> = if stated.has(:better(left, right)) {
       :better(left, right)

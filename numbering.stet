@@ -20,14 +20,12 @@ pub fn number_in_order<T: Key + Copy + Owned, V: Ordered + Copy + Owned>(
 
   var groups = Map<T, Size>()
   for item, value in items {
-    invariant every key: T { groups.has(key) == (items.has(key) and not _rest.has(key)) }
     invariant every key, group in groups { group < values.size and items.get(key) == values[group] }
 
     groups[item] = position_of(value, values)
   }
 
   prove every group in 0..values.size { has_member(groups, group) } by {
-    prove items.values().has(values[group])
     if items.values().find(values[group]) is some(at) {
       item = items.keys()[at]
       prove items.get(item) == values[group]

@@ -111,7 +111,6 @@ pub fn Order.just_below(self, group: Size) -> List<Size> {
       next >= other and @beats(group, next) and not implied.has(next)
     }
 
-    invariant nearest.all_distinct(next => next)
     invariant every b: Int { implied.has(b) == nearest.any(next => @beats(next, b)) }
     invariant every b in other..group {
       if @beats(group, b) { implied.has(b) or nearest.has(b) }
@@ -137,13 +136,7 @@ pub fn Order.depths(self) -> List<Size> {
 
   var depths = List<Size>.filled(@size(), 0)
   for group in reverse 0..@size() {
-    invariant depths.size == @size()
-    invariant every b in 0..@size() { @is_just_deep_enough(depths, b, group) }
-
     for other in 0..group {
-      invariant depths.size == @size()
-      invariant every b in 0..@size() { @is_just_deep_enough(depths, b, group) }
-
       if @beats(group, other) { depths[other] = max(depths[other], depths[group] + 1) }
     }
   }

@@ -6,7 +6,7 @@ part proofs/distance, proofs/preferences
 
 import ./chains {
   by_induction, implies, implies_by_way_of, implies_itself, implies_what_was_said, is_circle,
-  is_circle_of, was_said, mentions,
+  is_circle_of, mentions,
 }
 import ./conflict
 import ./inference
@@ -393,16 +393,17 @@ fn Ranking.count_places(self, other: Ranking<T>) -> Map<Pair, Int> {
     counts.increment((group, other.group_of(item)))
   }
 
+  spec var counted: [T] = @items()
   for item, group in other.groups {
-    invariant is_tally(
-      counts,
-      @places(
-        other,
-        @items() + other.items()[..other.size() - _rest.size()].filter(key => not @has(key)),
-      ),
-    )
+    invariant is_tally(counts, @places(other, counted))
+    invariant counted
+      == @items() + other.items()[..other.size() - _rest.size()].filter(key => not @has(key))
 
-    if not @has(item) { counts.increment((no_group, group)) }
+    if not @has(item) {
+      counts.increment((no_group, group))
+      proof one_more_place(self, other, counted, item)
+      spec counted = counted + [item]
+    }
   }
 
   counts

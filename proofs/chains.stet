@@ -6,13 +6,12 @@ proof fn implied_by<T: Key + Copy>(chain: Chain<T>, statements: [Statement<T>], 
   require chain.links(statements, a, b)
 
   claim implies(statements, a, b)
-
-  unfold implies(statements, a, b)
 }
 
 pub proof fn implies_itself<T: Key + Copy>(statements: [Statement<T>], a: T) {
   claim implies(statements, a, a)
 
+  // The empty chain will do.
   implied_by(Chain<T> { steps: [] }, statements, a, a)
 }
 
@@ -63,7 +62,6 @@ pub proof fn by_induction<T: Key + Copy>(
 
   claim test(b)
 
-  unfold implies(statements, a, b)
   prove every chain: Chain<T> {
     if chain.links(statements, a, b) { test(b) }
   } by {
@@ -89,5 +87,4 @@ proof fn along_chain<T: Key + Copy>(
   claim test(chain.steps[at].right())
 
   if at > 0 { along_chain(chain, statements, a, b, test, at - 1) }
-  prove test(chain.steps[at].left()) and was_said(chain.steps[at], statements)
 }

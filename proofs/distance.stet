@@ -33,6 +33,16 @@ spec fn differences(
   entries.sum(entry => entry.value * Int(differs(first, second, place, entry.key)))
 }
 
+proof fn one_more_place<T: Key + Copy + Owned>(
+  first: Ranking<T>,
+  second: Ranking<T>,
+  items: [T],
+  item: T,
+) {
+  claim first.places(second, items + [item])
+    == first.places(second, items) + [first.place_of(second, item)]
+}
+
 proof fn sum_by_count(entries: [MapEntry<Pair, Int>], places: [Pair], f: fn(Pair) -> Int) {
   require entries.all_distinct(entry => entry.key)
   require every place in places {
@@ -62,14 +72,7 @@ proof fn sum_by_tally(counts: Map<Pair, Int>, places: [Pair], f: fn(Pair) -> Int
 
   claim counts.entry_list().sum(entry => entry.value * f(entry.key)) == places.sum(f)
 
-  prove every place in places { counts.has(place) } by { prove places.count_of(place) > 0 }
-
   sum_by_count(counts.entry_list(), places, f)
-  sum_same(
-    counts.entry_list(),
-    entry => entry.value * f(entry.key),
-    entry => places.count_of(entry.key) * f(entry.key),
-  )
 }
 
 proof fn counts_add_up<T: Key + Copy + Owned>(
@@ -106,12 +109,6 @@ proof fn counts_add_up<T: Key + Copy + Owned>(
     )
     count_by_places(first, second, items, a)
   }
-
-  sum_same(
-    items,
-    a => differences(first.order, second.order, first.place_of(second, a), entries),
-    a => items.count(b => first.is_at_least(a, b) != second.is_at_least(a, b)),
-  )
 }
 
 proof fn sum_by_places<T: Key + Copy + Owned>(
@@ -127,18 +124,6 @@ proof fn sum_by_places<T: Key + Copy + Owned>(
     == items.sum(item => f(first.place_of(second, item)))
 
   sum_by_tally(counts, first.places(second, items), f)
-  sum_of_places(first, second, items, f)
-}
-
-proof fn sum_of_places<T: Key + Copy + Owned>(
-  first: Ranking<T>,
-  second: Ranking<T>,
-  items: [T],
-  f: fn(Pair) -> Int,
-) {
-  claim first.places(second, items).sum(f) == items.sum(item => f(first.place_of(second, item)))
-
-  if items.size > 0 { sum_of_places(first, second, items[..items.size - 1], f) }
 }
 
 proof fn count_by_places<T: Key + Copy + Owned>(
@@ -172,12 +157,6 @@ proof fn no_distance_is_no_difference<T: Key + Copy + Owned>(
 
   if total == 0 {
     prove every a: T, b: T { first.is_at_least(a, b) == second.is_at_least(a, b) }
-    prove every a: T, b: T { first.compare(a, b) == second.compare(a, b) } by {
-      prove first.is_at_least(a, a) == second.is_at_least(a, a)
-        and first.is_at_least(b, b) == second.is_at_least(b, b)
-      prove first.is_at_least(a, b) == second.is_at_least(a, b)
-        and first.is_at_least(b, a) == second.is_at_least(b, a)
-    }
   }
 }
 
@@ -187,10 +166,6 @@ proof fn same_verdicts_same_size<T: Key + Copy + Owned>(first: Ranking<T>, secon
   }
 
   if every a: T, b: T { first.compare(a, b) == second.compare(a, b) } {
-    prove every item: T { first.has(item) == second.has(item) } by {
-      prove first.compare(item, item) == second.compare(item, item)
-    }
-
     pigeonhole(first.groups.keys(), item => item, second.groups.keys())
     pigeonhole(second.groups.keys(), item => item, first.groups.keys())
   }

@@ -31,11 +31,7 @@ proof fn groups_by_way_of<T: Key + Copy + Owned>(
 
   claim implies_of_groups(statements, groups, high, low)
 
-  unfold implies_of_groups(statements, groups, high, middle)
-  unfold implies_of_groups(statements, groups, middle, low)
-  unfold implies_of_groups(statements, groups, high, low)
   if groups.entry_list().first_where(entry => entry.value == middle) is some(via) {
-    prove groups.get(via.key) == via.value
     prove every a: T, b: T {
       if groups.get(a) is some(x) and groups.get(b) is some(y) and x == high and y == low {
         implies(statements, a, b)
@@ -57,14 +53,12 @@ proof fn groups_of_said<T: Key + Copy + Owned>(
   claim implies_of_groups(statements, groups, groups[said.left()], groups[said.right()])
 
   implies_what_was_said(statements, said)
-  unfold implies_of_groups(statements, groups, groups[said.left()], groups[said.right()])
   prove every a: T, b: T {
     if groups.get(a) == groups[said.left()] and groups.get(b) == groups[said.right()] {
       implies(statements, a, b)
     }
   } by {
     implies_by_way_of(statements, a, said.left(), said.right())
-    implies_by_way_of(statements, a, said.right(), b)
   }
 }
 
@@ -95,7 +89,6 @@ proof fn implies_by_name<T: Key + Copy + Owned>(
   claim implies(statements, nodes.key_at(from), nodes.key_at(to))
 
   start = nodes.key_at(from)
-  implies_itself(statements, start)
   prove every said in statements {
     (if implies(statements, start, said.left()) { implies(statements, start, said.right()) })
       and (if said is :tied(left, right) and implies(statements, start, right) {
@@ -104,7 +97,6 @@ proof fn implies_by_name<T: Key + Copy + Owned>(
   } by {
     implies_what_was_said(statements, said)
     implies_by_way_of(statements, start, said.left(), said.right())
-    implies_by_way_of(statements, start, said.right(), said.left())
   }
 
   by_induction(

@@ -88,6 +88,7 @@ proof fn leaders_imply_all<T: Key + Copy + Owned>(
 
   claim ranking.follows_from(statements)
 
+  // The chain goes from a to its leader, down to b's leader, and on to b.
   prove every a: T, b: T {
     if ranking.is_at_least(a, b) { implies(statements, a, b) }
   } by {
@@ -114,11 +115,7 @@ proof fn leader_implies_tie<T: Key + Copy + Owned>(
     and implies(statements, item, leader)
 
   if leaders.get(ranking.group_of(item)) is some(leader) {
-    if leader == item {
-      implies_itself(statements, item)
-    } else {
-      implies_what_was_said(statements, :tied(leader, item))
-    }
+    if leader != item { implies_what_was_said(statements, :tied(leader, item)) }
   }
 }
 
