@@ -28,13 +28,12 @@ pub spec fn Citation.is_right<T: Key + Copy>(
     and was_said(@statement, second) == (@source != :first)
 }
 
+// Each statement in the circle has to be in one of the two lists.
 pub fn attribute<T: Key + Copy + Owned>(
   circle: [Statement<T>],
   first: [Statement<T>],
   second: [Statement<T>],
 ) -> Conflict<T> {
-  proved require every said in circle { was_said(said, first) or was_said(said, second) }
-
   claim result.circle.map(step => step.statement) == circle
   claim every step in result.circle { step.is_right(first, second) }
 

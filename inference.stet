@@ -270,9 +270,7 @@ fn circle_through(
   links: Graph,
   statements: [Statement<Int>],
 ) -> List<Statement<Int>> {
-  proved require statements.has(:better(high, low))
-
-  claim is_circle_of(result, statements)
+  claim if statements.has(:better(high, low)) { is_circle_of(result, statements) }
 
   var circle: List<Statement<Int>> = [:better(high, low)]
   if high == low { return circle }

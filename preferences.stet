@@ -6,7 +6,7 @@ part proofs/distance, proofs/preferences
 
 import ./chains {
   by_induction, implies, implies_by_way_of, implies_itself, implies_what_was_said, is_circle,
-  is_circle_of, mentions,
+  is_circle_of, mentions, was_said,
 }
 import ./conflict
 import ./inference
@@ -476,6 +476,8 @@ pub fn Ranking.merge(self, other: Ranking<T>) -> Ranking<T> fails Conflict<T> {
   statements = Set.of(ours + theirs).into_list()
   prove every said: Statement<T> { statements.has(said) == (ours.has(said) or theirs.has(said)) }
   merged = Ranking.of(statements, @items() + other.items()) catch contradiction {
+    // So `attribute` can't panic. As its `proved require`, every importer would have to prove this.
+    prove every said in contradiction.circle { was_said(said, ours) or was_said(said, theirs) }
     fail conflict.attribute(contradiction.circle, ours, theirs)
   }
 
