@@ -17,6 +17,7 @@ pub fn number_in_order<T: Key + Copy + Owned, V: Ordered + Copy + Owned>(
   var values = items.values()
   values.sort()
   values.dedup()
+  prove is_ascending(values)
 
   var groups = Map<T, Size>()
   for item, value in items {
@@ -30,6 +31,7 @@ pub fn number_in_order<T: Key + Copy + Owned, V: Ordered + Copy + Owned>(
       item = items.keys()[at]
       prove items.get(item) == values[group]
       prove groups.has(item)
+      is_only_once(values, group, groups[item])
       prove groups.get(item) == group
     }
   }
@@ -38,8 +40,9 @@ pub fn number_in_order<T: Key + Copy + Owned, V: Ordered + Copy + Owned>(
 }
 
 fn position_of<V: Ordered>(value: V, values: [V]) -> Size {
-  proved require values.has(value), is_ascending(values)
-  claim result < values.size and values[result] == value
+  claim if values.has(value) and is_ascending(values) {
+    result < values.size and values[result] == value
+  }
 
   values.partition_point(each => each < value)
 }
@@ -48,6 +51,12 @@ pub spec fn is_ascending<V: Ordered + Exact>(values: [V]) -> Bool {
   every i in 0..values.size {
     every j in 0..i { values[j] < values[i] }
   }
+}
+
+proof fn is_only_once<V: Ordered + Exact>(values: [V], i: Int, j: Int) {
+  require is_ascending(values), 0 <= i < values.size, 0 <= j < values.size, values[i] == values[j]
+
+  claim i == j
 }
 
 // Whether each of the groups 0 to count - 1 has an item.

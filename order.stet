@@ -1,6 +1,7 @@
 // The strict preferences among a ranking's groups of tied items. It knows nothing of the items.
 
 import bitset { BitSet }
+import ./numbering { is_ascending }
 import ./verdict { Rule, Verdict }
 
 // Groups are numbered from 0, and a group only beats groups with lower numbers, so there can't be a
@@ -74,8 +75,6 @@ pub fn Order.push(edit self, lower: [Size]) {
 
 // Returns the groups that are beaten by any of these.
 pub fn Order.beaten_by(self, groups: [Size]) -> BitSet {
-  proved require groups.all(group => group < @size())
-
   claim every b: Int { result.has(b) == groups.any(group => @beats(group, b)) }
 
   var beaten = BitSet.new()
@@ -91,7 +90,7 @@ pub spec fn Order.is_just_above(self, a: Int, b: Int) -> Bool {
 
 // Returns the groups that this one beats with no other in between.
 pub fn Order.just_below(self, group: Size) -> List<Size> {
-  proved require group < @size()
+  require group < @size()
 
   claim every b: Int {
     @beats(group, b) == result.any(next => next == b or @beats(next, b))
@@ -173,14 +172,12 @@ pub type Pair = (Int, Int)
 // Returns the order that has a group for each pair, and compares them by the rule. No rule lets a
 // pair beat one that's sorted after it, so their positions serve as their numbers.
 pub fn Order.combined(first: Order, second: Order, rule: Rule, pairs: [Pair]) -> Order {
-  proved require every i in 0..pairs.size {
-    every j in 0..i { pairs[j] < pairs[i] }
-  }
-
   claim result.size() == pairs.size
-  claim every i in 0..pairs.size {
-    every j in 0..pairs.size {
-      result.compare(i, j) == compare_pairs(first, second, rule, pairs[i], pairs[j])
+  claim if is_ascending(pairs) {
+    every i in 0..pairs.size {
+      every j in 0..pairs.size {
+        result.compare(i, j) == compare_pairs(first, second, rule, pairs[i], pairs[j])
+      }
     }
   }
 

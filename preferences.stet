@@ -476,7 +476,7 @@ pub fn Ranking.merge(self, other: Ranking<T>) -> Ranking<T> fails Conflict<T> {
   statements = Set.of(ours + theirs).into_list()
   prove every said: Statement<T> { statements.has(said) == (ours.has(said) or theirs.has(said)) }
   merged = Ranking.of(statements, @items() + other.items()) catch contradiction {
-    // So `attribute` can't panic. As its `proved require`, every importer would have to prove this.
+    // So `attribute` can't panic.
     prove every said in contradiction.circle { was_said(said, ours) or was_said(said, theirs) }
     fail conflict.attribute(contradiction.circle, ours, theirs)
   }

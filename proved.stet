@@ -94,3 +94,8 @@ pub fn keep_only(ranking: Ranking<Int>, kept: Set<Int>) -> Ranking<Int> {
 pub fn score_by(items: [Int], scores: Map<Int, Int>) -> Ranking<Int> {
   Ranking.by_score(items, item => scores.get(item) else 0)
 }
+
+// The same for a Text, which the prover compares in another way.
+pub fn score_by_text(items: [Int], scores: Map<Int, Text>) -> Ranking<Int> {
+  Ranking<Int>.by_score(items, item => copy (scores.get(item) else ""))
+}
