@@ -42,18 +42,16 @@ pub fn only_contradictions_are_refused(
   statements: [Statement<Int>],
   items: [Int],
   _witness: Ranking<Int>,
-) -> Bool {
-  claim if _witness.holds_all(statements) { result }
+) -> Ranking<Int> {
+  claim if _witness.holds_all(statements) { succeeds }
 
-  _ = Ranking.of(statements, items) catch refusal {
+  Ranking.of(statements, items) catch refusal {
     proof if _witness.holds_all(statements) {
       circle_leads_down(_witness, refusal.circle, refusal.circle.size - 1)
     }
 
-    return false
+    fail refusal
   }
-
-  true
 }
 
 // Two rankings that could be reconciled, as they are in `_witness`, are always merged.
@@ -61,19 +59,28 @@ pub fn only_conflicts_are_refused(
   first: Ranking<Int>,
   second: Ranking<Int>,
   _witness: Ranking<Int>,
-) -> Bool {
-  claim if _witness.includes(first) and _witness.includes(second) { result }
+) -> Ranking<Int> {
+  claim if _witness.includes(first) and _witness.includes(second) { succeeds }
 
-  _ = first.merge(second) catch refusal {
+  first.merge(second) catch refusal {
     spec circle = refusal.circle.map(step => step.statement)
     proof if _witness.includes(first) and _witness.includes(second) {
       circle_leads_down(_witness, circle, circle.size - 1)
     }
 
-    return false
+    fail refusal
   }
+}
 
-  true
+// The fewest statements give the same ranking back.
+pub fn rebuilt(ranking: Ranking<Int>) -> Ranking<Int> {
+  claim succeeds and result.includes(ranking) and ranking.includes(result)
+
+  statements = ranking.fewest_statements()
+  again = only_contradictions_are_refused(statements, ranking.items(), ranking)
+  proof includes_what_follows(again, ranking, statements)
+  proof includes_what_follows(ranking, again, statements)
+  again
 }
 
 proof fn circle_leads_down(ranking: Ranking<Int>, circle: [Statement<Int>], at: Int) {
