@@ -20,3 +20,4 @@
 - Stating that an item is tied with itself only adds the item. Stating that it's better than itself is a circle of one statement.
 - If there are several circles, just one is reported. No item is passed twice in it, so each of its statements is needed for that contradiction.
 - A circle begins with a strict statement, and each statement ends at the item that the next begins with, so a tie may be quoted the other way round.
+- A step's source says who is quoted, and not who agrees. It's `:both` only if both rankings are quoted by that very statement, and not if one of them merely implies it.

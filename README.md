@@ -58,22 +58,31 @@ Rankings are values, and no call changes one. To add a statement, merge with a r
 `merge` also takes time and memory for each statement. A ranking that didn't come from `of` or `merge` is merged, and quoted in a `Conflict`, by its fewest statements, and m incomparable items stacked above n others need m × n of those. `of` and `merge` panic beyond 2^30 items or statements, where a tie counts as two.
 
 ## What's proved
-The proofs are checked for rankings of Int items, and cover the calls that return.
+The proofs are checked for rankings of Int items, and for Int and Text scores. They cover the calls that return or are refused, and assume the claims of Stet's own libraries. The claims stand at the top of each function, proved.stet has the laws that relate several, and chains.stet says what "follows from" and "a circle" mean.
 - Every ranking is transitive, however it was made. A chain of ties is a tie, and a chain with a strict step is strict.
 - Two items are tied exactly when each is at least as good as the other, and incomparable exactly when neither is.
 - Breaking ties never reverses or drops a strict preference, and never fills a gap.
-- `agreement`, `break_ties`, `stack_above` and `product` give exactly the items and verdicts that are described above, and a stack is refused exactly when the rankings share an item.
-- `filter` changes no verdict on the items that it keeps.
-- `best` has exactly the items that nothing is preferred to. Every item is in a tier, and in an earlier one than anything that it's preferred to.
-- Each of the fewest statements is true of the ranking.
+- `by_score`, `filter`, `agreement`, `break_ties`, `stack_above` and `product` give exactly the items and verdicts that are described above. For `by_score` and `filter`, that's for a function whose answer depends only on the item.
+- A stack is refused exactly when the rankings share an item, and the refusal lists just those.
+- `best` has exactly the items that nothing is preferred to.
+- Each item is in exactly one tier, which is the earliest one that comes after everything that's preferred to it. Tied items share a tier, and no tier is empty.
+- `tied_groups` has just the ranking's items, and two share a group exactly when they're tied.
+- The fewest statements are true of the ranking and give the same ranking back, and none of them can be spared. `fewest_statements` never panics.
+- `distance` is the count that's described above. It's 0, and `==` is true, exactly when the rankings have the same items and verdicts.
 
-## What's checked or tested
-That a ranking from `of` holds every statement that it was given is checked on every call.
+## What's checked on every call
+`of` and `merge` get their groups of tied items, and a refusal's circle, from two searches in Stet's graph library that aren't proved. Each call checks what those return, and would panic if it were wrong. It's proved that a call which passes the checks keeps these rules, and only tested that the checks always pass.
+- A ranking from `of` has just the items that were listed or mentioned, and holds every statement. It holds nothing that doesn't follow from them, so a gap is never reported as a tie or a preference.
+- A merge has just the items of both rankings, keeps every preference and tie of both, and adds only what follows.
+- `of` is refused only if no ranking could hold all of the statements, and `merge` only if none could keep both rankings.
+- A refusal's circle is real: it begins with a strict statement, each one leads to the next, and the last leads back to the first.
+- A `Contradiction` is made of the statements that were given. A `Conflict` is made of those that the two rankings are quoted by, and each step names the right source, which does hold that statement.
 
-The rest is only tested, mostly against a slow, plain model (tests/model.tests) on generated rankings of up to seven items:
-- `of` holds nothing but what follows, and refuses only contradictions. That's also tried on every way to give one statement or none for each pair of four items.
-- A merge keeps everything from both rankings and adds only what follows, and is refused only for a contradiction.
-- A circle is real, quotes the right sources, and has no statement to spare.
-- The fewest statements imply the rest, and none can be left out.
-- Each item is in just one tier, which is the earliest that it can be in.
-- `distance`, `==`, `by_score`, `tied_groups`, and which items `filter` keeps.
+## What's only tested
+These are tested on generated rankings of up to seven items, and the first two also on every way to give one statement or none for each pair of four items.
+- A circle has no statement to spare.
+- No other list that implies a ranking is shorter than its fewest statements.
+- A ranking that didn't come from `of` or `merge` is quoted by its fewest statements.
+- The order of the items in each list, and that `best` and `tied_groups` repeat none.
+
+Examples test the text of a refusal, items that are records, and that `by_score` scores each item once. That the other calls don't panic is only tested too. The tests compare each operation with a slow, plain model (tests/model.tests), and test/large.stet runs most of them on 10,000 untied items, or 500,000 with ties.
