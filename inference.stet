@@ -208,7 +208,6 @@ fn check_ties(labels: [u32], leaders: [Size], statements: [Statement<Int>]) {
   }
 
   var tied = UnionFind.new()
-  prove every a: Int { implies(statements, a, a) }
   for each in statements {
     // Nodes only share a set if a chain of the statements leads from each to the other.
     invariant every a: Int, b: Int {

@@ -32,7 +32,6 @@ pub fn number_in_order<T: Key + Copy + Owned, V: Ordered + Copy + Owned>(
       prove items.get(item) == values[group]
       prove groups.has(item)
       is_only_once(values, group, groups[item])
-      prove groups.get(item) == group
     }
   }
 

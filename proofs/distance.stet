@@ -167,6 +167,8 @@ proof fn same_verdicts_same_size<T: Key + Copy + Owned>(first: Ranking<T>, secon
 
   if every a: T, b: T { first.compare(a, b) == second.compare(a, b) } {
     pigeonhole(first.groups.keys(), item => item, second.groups.keys())
+
+    // And the other way round, so neither has more items.
     pigeonhole(second.groups.keys(), item => item, first.groups.keys())
   }
 }

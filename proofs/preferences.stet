@@ -95,10 +95,10 @@ proof fn leaders_imply_all<T: Key + Copy + Owned>(
     high = ranking.groups[a]
     low = ranking.groups[b]
     leader_implies_tie(ranking, statements, leaders, a)
-    leader_implies_tie(ranking, statements, leaders, b)
+    leader_implies_tie(ranking, statements, leaders, b)  // So b is tied with its leader too.
     if high != low { leaders_imply_order(ranking, statements, leaders, high, low) }
     implies_by_way_of(statements, a, leaders[high], leaders[low])
-    implies_by_way_of(statements, a, leaders[low], b)
+    implies_by_way_of(statements, a, leaders[low], b)  // The last leg.
   }
 }
 
