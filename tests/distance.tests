@@ -32,3 +32,15 @@ test "the distance is a metric" (ann: Person, bob: Person, cat: Person) {
   expect a.distance(a) == 0 and a.distance(b) == b.distance(a)
   expect a.distance(c) <= a.distance(b) + b.distance(c)
 }
+
+test "two rankings whose ties cut across each other are compared in good time" {
+  side = 200
+  seats = List.filled_by(side * side, at => (at / side, at % side))
+  by_row = Ranking.by_score(seats, seat => seat.0)
+  by_column = Ranking.by_score(seats, seat => seat.1)
+
+  // A pair differs if it's at least as good in just one part.
+  (at_least, worse) = (side * (side + 1) / 2, side * (side - 1) / 2)
+  expect by_row.distance(by_column) == 2 * at_least * worse
+  expect by_row != by_column
+}
