@@ -1,20 +1,31 @@
-// Runs each operation on large rankings of several shapes, checks the answers, and prints the
-// times.
+// Runs each operation on large rankings of several shapes, checks the answers and the times, and
+// prints the times.
 
 import preferences { Ranking, Statement }
+import tasks
 
 const distinct_count = 10_000
 const tied_count = 500_000
 const layer_size = 1_000
+const shape_size = 100_000
+
+// This is over ten times what the slowest check needs.
+const time_limit = 10s
 
 data WrongAnswer { step: Text }
+data Stopped { step: Text, report: tasks.StopReport }
 
 fn check(
   step: Str,
-  is_right: fn() -> Bool fails preferences.Contradiction<Int> | preferences.Conflict<Int> | preferences.Overlap<Int>,
+  is_right: concurrent fn() -> Bool fails preferences.Contradiction<Int> | preferences.Conflict<Int> | preferences.Overlap<Int>,
 ) {
   start = Clock.monotonic()
-  if not is_right() { fail WrongAnswer { step } }
+  limits = tasks.Limits { cpu: :total(time_limit) }
+  was_right = tasks.isolated(limits, () => is_right()) catch tasks.StopReport(report) {
+    fail Stopped { step, report }
+  }
+
+  if not was_right { fail WrongAnswer { step } }
   Console.print("{step.pad_end(44)} {(Clock.monotonic() - start).ms()} ms")
 }
 
@@ -67,9 +78,57 @@ fn check_layers(size: Size) {
   check("layers: merge", () => layers.merge(Ranking<Int>.of([:better(0, 1)])).tiers().size == 3)
 }
 
+// Rankings with many ties. Between them, their groups match, nest, cut across each other and have
+// no item in common.
+fn tied_shapes(size: Size) -> List<(Text, Ranking<Int>)> {
+  items = numbers(0, size)
+  side = size.isqrt()
+  rows = Ranking.by_score(items, item => item / side)
+  columns = Ranking.by_score(items, item => item % side)
+  bands = Ranking.by_score(items, item => item * 17 / size)
+  stripes = Ranking.by_score(items, item => item % 17)
+  [
+    ("rows", rows),
+    ("columns", columns),
+    ("some columns", columns.filter(item => item % 3 == 0)),
+    ("with gaps", bands.agreement(stripes)),
+    ("one tie", Ranking.by_score(items, _ => 0)),
+    ("other items", Ranking.by_score(numbers(size, size), item => item % side)),
+  ]
+}
+
+// However the ties of two rankings fall, a call is quick if its answer is small. That leaves out
+// `agreement`, `break_ties` and `product`, whose results can have a group for each pair of groups.
+fn check_pairs_of_shapes(size: Size) {
+  shapes = tied_shapes(size)
+  for (name, a) in shapes {
+    for (other_name, b) in shapes {
+      is_same = name == other_name
+      check("{name}, {other_name}: distance", () => (a.distance(b) == 0) == is_same)
+      check("{name}, {other_name}: ==", () => (a == b) == is_same)
+      check("{name}, {other_name}: merge", () => {
+        merged = a.merge(b) catch refusal {
+          return refusal.circle.all(step => a.holds(step.statement) or b.holds(step.statement))
+        }
+
+        (a.fewest_statements() + b.fewest_statements()).all(said => merged.holds(said))
+      })
+
+      check("{name}, {other_name}: stack_above", () => {
+        stack = a.stack_above(b) catch refusal {
+          return refusal.items == a.items().filter(item => b.has(item))
+        }
+
+        stack.best() == a.best()
+      })
+    }
+  }
+}
+
 fn main() {
   check_chain(distinct_count)
   check_grid(distinct_count.isqrt())
   check_ties(tied_count)
   check_layers(layer_size)
+  check_pairs_of_shapes(shape_size)
 }
