@@ -9,6 +9,7 @@ import ./chains {
   is_circle_of, mentions, was_said,
 }
 import ./conflict
+import ./differences { count_differences, differences, differs }
 import ./inference
 import ./numbering { Numbered, fills_groups, has_member, number_in_order }
 import ./order { Order, Pair, compare_pairs, has_every_depth, no_group }
@@ -353,25 +354,7 @@ pub fn Ranking.distance(self, other: Ranking<T>) -> Int {
 
   // Items that are tied in both rankings differ in the same ways, so they're counted together.
   counts = @count_places(other)
-  spec entries = counts.entry_list()
-  var total = 0
-  for a, a_count in counts {
-    invariant total == entries[..counts.size - _rest.size()].sum(
-      entry => entry.value * differences(@order, other.order, entry.key, entries)
-    )
-
-    spec before = total
-    for b, b_count in counts {
-      invariant total
-        == before
-          + a_count * differences(@order, other.order, a, entries[..counts.size - _rest.size()])
-
-      if @order.is_at_least(a.0, b.0) != other.order.is_at_least(a.1, b.1) {
-        total += a_count * b_count
-      }
-    }
-  }
-
+  total = count_differences(@order, other.order, counts.entry_list())
   proof counts_add_up(self, other, counts)
   proof no_distance_is_no_difference(self, other)
   total

@@ -14,25 +14,6 @@ spec fn is_tally(counts: Map<Pair, Int>, places: [Pair]) -> Bool {
   every place: Pair { (counts.get(place) else 0) == places.count_of(place) }
 }
 
-spec fn differs(first: Order, second: Order, a: Pair, b: Pair) -> Bool {
-  is_at_least_in(first, a.0, b.0) != is_at_least_in(second, a.1, b.1)
-}
-
-// A proof's numbers have no limit, so they're tested before they're passed to code.
-spec fn is_at_least_in(order: Order, a: Int, b: Int) -> Bool {
-  0 <= a < order.size() and 0 <= b < order.size() and order.is_at_least(a, b)
-}
-
-// The number of tallied items with which an item at this place makes a pair that differs.
-spec fn differences(
-  first: Order,
-  second: Order,
-  place: Pair,
-  entries: [MapEntry<Pair, Int>],
-) -> Int {
-  entries.sum(entry => entry.value * Int(differs(first, second, place, entry.key)))
-}
-
 proof fn one_more_place<T: Key + Copy + Owned>(
   first: Ranking<T>,
   second: Ranking<T>,
