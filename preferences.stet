@@ -63,8 +63,25 @@ pub Ranking<T: Key + Copy + Owned> is Equal {
     claim result == every a: T, b: T { @compare(a, b) == other.compare(a, b) }
 
     proof same_verdicts_same_size(self, other)
-    @size() == other.size() and @distance(other) == 0
+    @size() == other.size() and not @has_tie_missing_from(other) and @distance(other) == 0
   }
+}
+
+// Whether any tie here isn't one in the other ranking. That's quick to find out, and it spares `==`
+// the slowest distances, which are between rankings whose ties cut across each other.
+fn Ranking.has_tie_missing_from(self, other: Ranking<T>) -> Bool {
+  claim if result {
+    any a: T, b: T { @ties(a, b) and not other.ties(a, b) }
+  }
+
+  var leaders = Map<Size, T>()
+  for item, group in @groups {
+    invariant @are_leaders(leaders)
+
+    if not other.ties(leaders.get_or_insert(group, item), item) { return true }
+  }
+
+  false
 }
 
 // Returns the ranking that holds these statements and all that they imply. It has the items that

@@ -69,6 +69,10 @@ fn check_ties(size: Size) {
   check("ties: break_ties", () => stars.break_ties(price).tiers().size == 505)
   check("ties: best", () => stars.best().size == size / 5)
   check("ties: merge", () => stars.merge(stars) == stars)
+
+  rows = Ranking.by_score(numbers(0, size), item => item * distinct_count / size)
+  columns = Ranking.by_score(numbers(0, size), item => item % distinct_count)
+  check("ties: ==", () => rows != columns and columns != rows)
 }
 
 // Two layers with no view inside either are the shape that needs the most statements.
