@@ -1,0 +1,84 @@
+// The model has only seven items. These rankings have long chains, many circles at once, and more
+// groups than one word of a BitSet holds, which tries the checks on the graph library's searches.
+
+import preferences { Ranking, Statement }
+import random
+
+const item_count = 90
+
+fn all_items() -> List<Int> { List.filled_by(item_count, item => item) }
+
+// Statements that follow hidden scores, and up to three that needn't.
+fn draw_statements(edit rng: random.Rng) -> List<Statement<Int>> {
+  level_count = 1 + rng.below(item_count)
+  scores = List.filled_by(item_count, _ => rng.below(level_count))
+  var said = List<Statement<Int>>()
+  for _ in 0..rng.below(4 * item_count) {
+    (a, b) = (rng.below(item_count), rng.below(item_count))
+    if scores[a] == scores[b] {
+      said.push(:tied(a, b))
+    } else {
+      said.push(if scores[a] > scores[b] { :better(a, b) } else { :better(b, a) })
+    }
+  }
+
+  for _ in 0..rng.below(4) {
+    (a, b) = (rng.below(item_count), rng.below(item_count))
+    said.push(if rng.below(2) == 0 { :tied(a, b) } else { :better(a, b) })
+  }
+
+  rng.shuffle(edit said)
+  said
+}
+
+// facts[a][b] is whether a chain of the statements leads from a to b.
+fn facts_of(statements: [Statement<Int>]) -> List<List<Bool>> {
+  var facts = List.filled_by(item_count, a => List.filled_by(item_count, b => a == b))
+  for said in statements {
+    facts[said.left()][said.right()] = true
+    if said is :tied(a, b) { facts[b][a] = true }
+  }
+
+  for via in 0..item_count {
+    for a in 0..item_count {
+      if not facts[a][via] { continue }
+      for b in 0..item_count {
+        if facts[via][b] { facts[a][b] = true }
+      }
+    }
+  }
+
+  facts
+}
+
+fn facts_in(ranking: Ranking<Int>) -> List<List<Bool>> {
+  all_items().map(a => all_items().map(b => ranking.is_at_least(a, b)))
+}
+
+test "many statements give just what follows, or a circle that passes no item twice" (seed: Int) {
+  var rng = random.new(seed)
+  said = draw_statements(edit rng)
+  facts = facts_of(said)
+  is_consistent = not said.any(each => each is :better(a, b) and facts[b][a])
+  ranking = Ranking.of(said, all_items()) catch refusal {
+    expect not is_consistent
+    expect Set.of(refusal.circle.map(step => step.left())).size == refusal.circle.size
+    return
+  }
+
+  expect is_consistent
+  expect facts_in(ranking) == facts
+  expect facts_of(ranking.fewest_statements()) == facts
+  expect ranking.fewest_statements().size <= said.size
+}
+
+test "the distance and == of two such rankings go by their facts" (seed: Int) {
+  var rng = random.new(seed)
+  first = Ranking.of(draw_statements(edit rng)) catch _ { return }
+  second = Ranking.of(draw_statements(edit rng)) catch _ { return }
+  (ours, theirs) = (facts_in(first), facts_in(second))
+  expect first.distance(second)
+    == all_items().sum(a => all_items().count(b => ours[a][b] != theirs[a][b]))
+  expect (first == second) == (ours == theirs)
+  expect first == Ranking.of(first.fewest_statements().reversed(), first.items().reversed())
+}
