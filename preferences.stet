@@ -194,6 +194,8 @@ pub fn Ranking.best(self) -> List<T> {
     result.has(item) == (@has(item) and not any other in @items() { @prefers(other, item) })
   }
 
+  claim result.all_distinct(item => item)
+
   beaten = @order.beaten_by(@groups.values())
   prove every item, group in @groups {
     if beaten.has(group) {
@@ -277,6 +279,8 @@ pub fn Ranking.tied_groups(self) -> List<List<T>> {
   claim every item: T {
     @has(item) == any group in result { group.has(item) }
   }
+
+  claim every group in result { group.size > 0 and group.all_distinct(item => item) }
 
   claim every i, first in result {
     every j, second in result {
@@ -539,6 +543,8 @@ pub fn Ranking.stack_above(self, lower: Ranking<T>) -> Ranking<T> fails Overlap<
   claim if fails Overlap { items } {
     every item: T { items.has(item) == (@has(item) and lower.has(item)) }
   }
+
+  claim if fails Overlap { items } { items.all_distinct(item => item) }
 
   claim if succeeds {
     every item: T { result.has(item) == (@has(item) or lower.has(item)) }
