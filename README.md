@@ -53,9 +53,12 @@ Rankings are values, and no call changes one. To add a statement, merge with a r
 | `a == b` | Whether they have the same items and verdicts, which is when their distance is 0. |
 
 ## Size
-`compare` takes constant time. Ties are cheap, since the cost goes by the number of *groups* of tied items: g groups take up to g²/16 bytes, and most other calls take time in proportion to g². On one core, the slowest call took under a second for 10,000 untied items, 12 seconds for 40,000, and 3 seconds for three million items in a few hundred groups. A product has a group for each pair of groups.
+`compare` takes constant time. Ties are cheap, since the cost goes by the number of *groups* of tied items: g groups take about g²/16 bytes, and most other calls take time in proportion to g². On one core, those calls took under a second for 10,000 untied items, up to 17 seconds for 40,000, and 2 seconds for three million items in 300 groups. These can cost more:
+- **`product`, `agreement` and `break_ties`** cost what their result's groups do. A product has a group for each pair of groups, and the other two have one for each pair that shares an item. So breaking the ties of three million items in 300 groups, by an unrelated score with 300 values, made 90,000 groups, and took 13 seconds and 1.2 GB.
+- **`distance`** takes time in proportion to g for each pair of groups that shares an item. For three million items and two unrelated scores, that was half a second with 300 groups each, and 5 seconds with 1,000. `==` doesn't have this cost.
+- **`merge`** takes time and memory for each statement. A ranking that didn't come from `of` or `merge` is merged, and quoted in a `Conflict`, by its fewest statements, and m incomparable items stacked above n others need m × n of those. Merging 5,000 above 5,000 took 4 seconds and 2 GB, and 10,000 above 10,000 took 18 seconds and 8.5 GB.
 
-`merge` also takes time and memory for each statement. A ranking that didn't come from `of` or `merge` is merged, and quoted in a `Conflict`, by its fewest statements, and m incomparable items stacked above n others need m × n of those. `of` and `merge` panic beyond 2^30 items or statements, where a tie counts as two.
+`of` and `merge` panic beyond 2^30 items or statements, where a tie counts as two.
 
 ## What's proved
 The proofs are checked for rankings of Int items, and for Int and Text scores. They cover the calls that return or are refused, and assume the claims of Stet's own libraries. The claims stand at the top of each function, proved.stet has the laws that relate several, and chains.stet says what "follows from" and "a circle" mean.
@@ -63,10 +66,10 @@ The proofs are checked for rankings of Int items, and for Int and Text scores. T
 - Two items are tied exactly when each is at least as good as the other, and incomparable exactly when neither is.
 - Breaking ties never reverses or drops a strict preference, and never fills a gap.
 - `by_score`, `filter`, `agreement`, `break_ties`, `stack_above` and `product` give exactly the items and verdicts that are described above. For `by_score` and `filter`, that's for a function whose answer depends only on the item.
-- A stack is refused exactly when the rankings share an item, and the refusal lists just those.
-- `best` has exactly the items that nothing is preferred to.
+- A stack is refused exactly when the rankings share an item, and the refusal lists just those, each once.
+- `best` has exactly the items that nothing is preferred to, each once.
 - Each item is in exactly one tier, which is the earliest one that comes after everything that's preferred to it. Tied items share a tier, and no tier is empty.
-- `tied_groups` has just the ranking's items, and two share a group exactly when they're tied.
+- `tied_groups` has just the ranking's items, each once, and two share a group exactly when they're tied. No group is empty.
 - The fewest statements are true of the ranking and give the same ranking back, and none of them can be spared. `fewest_statements` never panics.
 - `distance` is the count that's described above. It's 0, and `==` is true, exactly when the rankings have the same items and verdicts.
 
@@ -79,10 +82,10 @@ The proofs are checked for rankings of Int items, and for Int and Text scores. T
 - A `Contradiction` is made of the statements that were given. A `Conflict` is made of those that the two rankings are quoted by, and each step names the right source, which does hold that statement.
 
 ## What's only tested
-These are tested on generated rankings of up to seven items, and the first two also on every way to give one statement or none for each pair of four items.
+These are tested on generated rankings of up to seven items, and the first two also on rankings of 90 items, and on every way to give one statement or none for each pair of four items.
 - A circle has no statement to spare.
 - No other list that implies a ranking is shorter than its fewest statements.
 - A ranking that didn't come from `of` or `merge` is quoted by its fewest statements.
-- The order of the items in each list, and that `best` and `tied_groups` repeat none.
+- The order of the items in each list.
 
-Examples test the text of a refusal, items that are records, and that `by_score` scores each item once. That the other calls don't panic is only tested too. The tests compare each operation with a slow, plain model (tests/model.tests), and test/large.stet runs most of them on 10,000 untied items, or 500,000 with ties.
+Examples test the text of a refusal, items that are records, and that `by_score` scores each item once. That the other calls don't panic is only tested too. The tests compare each operation with a slow, plain model (tests/model.tests), and test/large.stet runs most of them on 10,000 untied items, or up to 500,000 with ties, with a limit on each call's time.
