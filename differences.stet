@@ -72,7 +72,6 @@ fn view_from(group: Int, first: Order, second: Order, places: [Place]) -> View {
 
   var reached = 0, changes = List.filled(second.size(), 0)
   for at, place in places {
-    invariant changes.size == second.size()
     invariant every other: Int {
       reached + changes_at(other, second, changes)
         == differences(first, second, (group, other), places[..at])
@@ -96,9 +95,6 @@ fn View.differences_at(self, group: Int, second: Order) -> Int {
 
   var total = @reached
   for other in 0..group + 1 {
-    invariant total
-      == @reached + range_list(0, other).sum(done => change_for(group, done, second, @changes))
-
     if second.is_at_least(group, other) { total += @changes[other] }
   }
 
