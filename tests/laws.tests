@@ -1,6 +1,6 @@
 import preferences { Ranking, Statement }
 import ./history { Step, stated_by }
-import ./model { Item, Person, expect_circle, expect_same, is_consistent, model_of }
+import ./model { Item, Person, all_items, expect_circle, expect_same, is_consistent, model_of }
 
 fn merged(first: Ranking<Item>?, second: Ranking<Item>?) -> Ranking<Item>? {
   (try first).merge(try second) catch _ { return none }
@@ -27,13 +27,20 @@ test "an agreement adds nothing to a ranking, and a merge takes nothing away" (
   if merged(a, b) is some(both) { expect both.agreement(a) == a }
 }
 
-test "tie-breakers of the same items can be grouped either way" (
+// Scores from 0 to 6 can give every ranking of the seven items that has no gaps.
+test "tie-breakers of the same items with no gaps can be grouped either way" (
   ann: Person,
-  bob: Person,
-  cat: Person,
+  first_scores: [Item; 7],
+  second_scores: [Item; 7],
 ) {
-  (a, b, c) = (ann.ranking_of_all(), bob.ranking_of_all(), cat.ranking_of_all())
+  a = ann.ranking_of_all()
+  b = Ranking.by_score(all_items(), item => first_scores[item])
+  c = Ranking.by_score(all_items(), item => second_scores[item])
   expect a.break_ties(b).break_ties(c) == a.break_ties(b.break_ties(c))
+}
+
+test "neither a ranking itself nor an empty one breaks any of its ties" (ann: Person) {
+  a = ann.ranking_of_all()
   expect a.break_ties(a) == a and a.break_ties(Ranking<Item>.of([])) == a
 }
 
