@@ -83,6 +83,24 @@ pub fn Order.beaten_by(self, groups: [Size]) -> BitSet {
   beaten
 }
 
+// Comparing every two of this many groups is quicker than making sets of bits, which can be as long
+// as the whole order however few groups they hold.
+const few_groups = 64
+
+// Returns each of these groups that beats another of them, or is beaten by one.
+pub fn Order.touched_among(self, groups: [Size]) -> Set<Size> {
+  claim every a: Size {
+    result.has(a) == (groups.has(a) and groups.any(b => @beats(a, b) or @beats(b, a)))
+  }
+
+  if groups.size <= few_groups {
+    return Set.of(groups.filter(a => groups.any(b => @beats(a, b) or @beats(b, a))))
+  }
+
+  (given, beaten) = (BitSet.of(groups), @beaten_by(groups))
+  Set.of(groups.filter(group => beaten.has(group) or @below[group].has_any(given)))
+}
+
 // Whether a beats b with no other group in between.
 pub spec fn Order.is_just_above(self, a: Int, b: Int) -> Bool {
   @beats(a, b) and not any between in 0..@size() { @beats(a, between) and @beats(between, b) }

@@ -504,11 +504,12 @@ fn Ranking.grounds(self) -> List<Statement<T>> {
   @stated else @fewest_statements()
 }
 
-// Returns this ranking's items, with each pair that it ties compared as `tiebreaker` compares it. A
-// pair that's incomparable here stays so.
+// Returns this ranking's items, with its ties settled by `tiebreaker`. A pair that isn't tied here
+// keeps its verdict.
 //
-// A tie stands if `tiebreaker` has neither item. If it has just one of them, they become
-// incomparable, as they do if it has both and no view.
+// An item is untouched if `tiebreaker` neither prefers it to an item that it's tied with here, nor
+// prefers one of those to it. Two untouched items stay tied. Any other tied pair is compared as
+// `tiebreaker` compares it, and becomes incomparable if that has no view or lacks either item.
 pub fn Ranking.break_ties(self, tiebreaker: Ranking<T>) -> Ranking<T> {
   claim every item: T { result.has(item) == @has(item) }
   claim every a: T, b: T {
@@ -517,22 +518,36 @@ pub fn Ranking.break_ties(self, tiebreaker: Ranking<T>) -> Ranking<T> {
 
   claim every a: T, b: T {
     result.compare(a, b)
-      == if @ties(a, b) and (tiebreaker.has(a) or tiebreaker.has(b)) {
+      == if @ties(a, b) and (@is_touched_by(tiebreaker, a) or @is_touched_by(tiebreaker, b)) {
         some(tiebreaker.compare(a, b) else :incomparable)
       } else {
         @compare(a, b)
       }
   }
 
+  // For each group, the tie-breaker's groups that share an item with it.
+  var rivals = List.filled(@order.size(), Set<Size>())
   var places = Map<T, Pair>()
   for item, group in @groups {
-    invariant every key: T { places.has(key) == (@has(key) and not _rest.has(key)) }
-    invariant every key, place in places { place == (@group_of(key), tiebreaker.group_of(key)) }
+    other = tiebreaker.group_of(item)
+    places[item] = (group, other)
+    if other != no_group { rivals[group].add(other) }
+  }
 
-    places[item] = (group, tiebreaker.group_of(item))
+  // A group's untouched items all move to one place, as if the tie-breaker lacked them.
+  touched = rivals.map(groups => tiebreaker.order.touched_among(groups.keys()))
+  for _, edit place in places {
+    if place.1 != no_group and not touched[place.0].has(place.1) { place.1 = no_group }
   }
 
   combined(@order, tiebreaker.order, :priority, places)
+}
+
+// Whether `tiebreaker` prefers the item to one that it's tied with here, or one of those to it.
+pub spec fn Ranking.is_touched_by(self, tiebreaker: Ranking<T>, item: T) -> Bool {
+  any other: T {
+    @ties(item, other) and (tiebreaker.prefers(item, other) or tiebreaker.prefers(other, item))
+  }
 }
 
 fn Ranking.group_of(self, item: T) -> Int { @groups.get(item) else no_group }

@@ -38,7 +38,7 @@ test "a tie-breaker settles ties, and leaves preferences and gaps alone" {
   expect both.compare("d", "a") == :incomparable and not both.has("e")
 }
 
-test "a tie stands if the tie-breaker has neither item, and is a gap if it has one" {
+test "a tie stands if the tie-breaker has neither item, and is a gap if it touches just one" {
   taste = Ranking<Int>.of([:tied(1, 2), :tied(2, 3), :tied(3, 4)])
   both = taste.break_ties(Ranking<Int>.of([:better(1, 2)]))
   expect both.prefers(1, 2) and both.ties(3, 4)

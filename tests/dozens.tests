@@ -82,3 +82,21 @@ test "the distance and == of two such rankings go by their facts" (seed: Int) {
   expect (first == second) == (ours == theirs)
   expect first == Ranking.of(first.fewest_statements().reversed(), first.items().reversed())
 }
+
+test "a few large groups of ties are broken as the facts say" (seed: Int) {
+  var rng = random.new(seed)
+  said = draw_statements(edit rng)
+  tiebreaker = Ranking.of(said[..rng.below(said.size + 1)], all_items()) catch _ { return }
+  split = rng.below(item_count)
+  first = Ranking.by_score(all_items(), item => Int(item < split))
+  (ours, theirs) = (facts_in(first), facts_in(tiebreaker))
+  is_untouched = all_items().map(a => {
+    all_items().all(b => not (ours[a][b] and ours[b][a]) or theirs[a][b] == theirs[b][a])
+  })
+
+  expected = all_items().map(a => all_items().map(b => {
+    ours[a][b] and (not ours[b][a] or theirs[a][b] or (is_untouched[a] and is_untouched[b]))
+  }))
+
+  expect facts_in(first.break_ties(tiebreaker)) == expected
+}

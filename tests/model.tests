@@ -57,10 +57,19 @@ pub fn Model.merge(self, other: Model) -> Model? {
 
 pub fn Model.break_ties(self, other: Model) -> Model {
   facts = @facts.filter(((a, b)) => {
-    not @facts.has((b, a)) or other.facts.has((a, b)) or not (other.has(a) or other.has(b))
+    not @facts.has((b, a))
+      or other.facts.has((a, b))
+      or (@is_untouched(a, other) and @is_untouched(b, other))
   })
 
   Model { facts }
+}
+
+fn Model.is_untouched(self, item: Item, tiebreaker: Model) -> Bool {
+  group = all_items().filter(other => @compare(item, other) == :tied)
+  group.all(other => {
+    tiebreaker.compare(item, other) != :better and tiebreaker.compare(other, item) != :better
+  })
 }
 
 pub fn is_consistent(statements: [Statement<Item>]) -> Bool {
