@@ -91,6 +91,17 @@ proof fn circle_leads_down(ranking: Ranking<Int>, circle: [Statement<Int>], at: 
   if at > 0 { circle_leads_down(ranking, circle, at - 1) }
 }
 
+// If the tie-breaker prefers no item of a tied group to another of that group, it stays tied.
+pub proof fn unopposed_ties_stay(ranking: Ranking<Int>, tiebreaker: Ranking<Int>, member: Int) {
+  require every a: Int, b: Int {
+    if ranking.ties(member, a) and ranking.ties(member, b) { not tiebreaker.prefers(a, b) }
+  }
+
+  claim every other: Int {
+    if ranking.ties(member, other) { ranking.break_ties(tiebreaker).ties(member, other) }
+  }
+}
+
 // A function that takes a closure is only proved for the closures that it's given. This one can
 // stand for any choice of items.
 pub fn keep_only(ranking: Ranking<Int>, kept: Set<Int>) -> Ranking<Int> {

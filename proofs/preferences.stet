@@ -31,6 +31,37 @@ internal proof fn includes_what_follows<T: Key + Copy + Owned>(
   }
 }
 
+// Whether some item is in this group here, and in that group of the other ranking.
+spec fn Ranking.has_item_at(self, other: Ranking<T>, group: Int, other_group: Int) -> Bool {
+  any item: T {
+    @group_of(item) == group and other.group_of(item) == other_group
+  }
+}
+
+// Whether an item is touched can be told from the tie-breaker's groups that its own group meets.
+proof fn touched_as_its_group_is<T: Key + Copy + Owned>(
+  ranking: Ranking<T>,
+  tiebreaker: Ranking<T>,
+  item: T,
+  rivals: [Size],
+) {
+  require ranking.has(item)
+  require every other: T {
+    if ranking.ties(item, other) and tiebreaker.groups.get(other) is some(group) {
+      rivals.has(group)
+    }
+  }
+
+  require every group in rivals {
+    ranking.has_item_at(tiebreaker, ranking.group_of(item), group)
+  }
+
+  spec own = tiebreaker.group_of(item)
+
+  claim ranking.is_touched_by(tiebreaker, item)
+    == rivals.any(group => tiebreaker.order.beats(own, group) or tiebreaker.order.beats(group, own))
+}
+
 // The rest is about `fewest_statements`, in which a group's leader is the item that stands for it.
 
 spec fn Ranking.are_leaders(self, leaders: Map<Size, T>) -> Bool {
