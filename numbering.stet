@@ -29,7 +29,6 @@ pub fn number_in_order<T: Key + Copy + Owned, V: Ordered + Copy + Owned>(
   prove every group in 0..values.size { has_member(groups, group) } by {
     if items.values().find(values[group]) is some(at) {
       item = items.keys()[at]
-      prove items.get(item) == values[group]
       prove groups.has(item)
       is_only_once(values, group, groups[item])
     }
