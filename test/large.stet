@@ -75,6 +75,27 @@ fn check_ties(size: Size) {
   check("ties: ==", () => rows != columns and columns != rows)
 }
 
+// Every item is in one tied group, and the tie-breaker touches all of them, a few or none.
+fn check_one_tie(size: Size, tiebreaker_size: Size) {
+  tie = Ranking.by_score(numbers(0, size), _ => 0)
+  items = numbers(0, tiebreaker_size)
+  duels: List<Statement<Int>> =
+    numbers(0, tiebreaker_size / 2).map(at => :better(2 * at, 2 * at + 1))
+  tiebreakers: List<(Text, Ranking<Int>, Int)> = [
+    ("a score", Ranking.by_score(tie.items(), item => item % tiebreaker_size), tiebreaker_size),
+    ("many duels", Ranking.of(duels), tiebreaker_size + 1),
+    ("one duel", Ranking.of(duels[..1], items), 3),
+    ("no view", Ranking.of([], tie.items()), 1),
+  ]
+
+  for (name, tiebreaker, group_count) in tiebreakers {
+    check(
+      "one tie, {name}: break_ties",
+      () => tie.break_ties(tiebreaker).tied_groups().size == group_count,
+    )
+  }
+}
+
 // Two layers with no view inside either are the shape that needs the most statements.
 fn check_layers(size: Size) {
   layers = Ranking.of([], numbers(0, size)).stack_above(Ranking.of([], numbers(size, size)))
@@ -133,6 +154,7 @@ fn main() {
   check_chain(distinct_count)
   check_grid(distinct_count.isqrt())
   check_ties(tied_count)
+  check_one_tie(tied_count, distinct_count)
   check_layers(layer_size)
   check_pairs_of_shapes(shape_size)
 }
