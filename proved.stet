@@ -102,6 +102,26 @@ pub proof fn unopposed_ties_stay(ranking: Ranking<Int>, tiebreaker: Ranking<Int>
   }
 }
 
+// Tie-breakers that have the ranking's items and no gaps can be grouped either way.
+pub proof fn full_tiebreakers_regroup(
+  first: Ranking<Int>,
+  second: Ranking<Int>,
+  third: Ranking<Int>,
+) {
+  require every item: Int {
+    second.has(item) == first.has(item) and third.has(item) == first.has(item)
+  }
+
+  require every a: Int, b: Int {
+    second.compare(a, b) != :incomparable and third.compare(a, b) != :incomparable
+  }
+
+  claim every a: Int, b: Int {
+    first.break_ties(second).break_ties(third).compare(a, b)
+      == first.break_ties(second.break_ties(third)).compare(a, b)
+  }
+}
+
 // A function that takes a closure is only proved for the closures that it's given. This one can
 // stand for any choice of items.
 pub fn keep_only(ranking: Ranking<Int>, kept: Set<Int>) -> Ranking<Int> {
