@@ -36,7 +36,7 @@ Rankings are values, and no call changes one. To add a statement, merge with a r
 |-|-|
 | `a.agreement(b)` | The items that both have, with the preferences and ties that both hold. |
 | `a.merge(b)` | The items, preferences and ties of both, and all that follows. If that would reverse a strict preference or make it a tie, it fails with a `Conflict`. Each step of its `circle` has a `statement` and a `source`, which is `:first`, `:second` or `:both`. |
-| `a.break_ties(b)` | a's items, with each pair that a ties compared as b compares it. If b has no view on the pair, or has just one of the two, they become incomparable. If b has neither, they stay tied. |
+| `a.break_ties(b)` | a's items, with a's ties settled by b, as [Breaking ties](#breaking-ties) says. |
 | `a.stack_above(b)` | All of a is preferred to all of b. If they share items it fails with an `Overlap`, which lists them. Use `filter` to drop them from one side. |
 | `a.product(b)` | Ranks the pairs `(x, y)` of an item from each, whose types may differ. A pair is at least as good as another if both of its parts are. |
 
@@ -52,9 +52,35 @@ Rankings are values, and no call changes one. To add a statement, merge with a r
 | `a.distance(b)` | The number of pairs (x, y) for which `is_at_least` is true in just one of them. A preference is 1 away from a tie or a gap and 2 from its reverse, and a tie is 2 away from a gap. An item that only one has counts 1, besides its preferences and ties. |
 | `a == b` | Whether they have the same items and verdicts, which is when their distance is 0. |
 
+## Breaking ties
+`a.break_ties(b)` changes only the pairs that a ties. An item is *untouched* if b neither prefers it to another item of its own tied group, nor prefers one of those to it. Preferences that b only implies count too, and an item that b lacks is untouched.
+- The untouched items of a group stay tied with one another, so a later tie-breaker can still settle them.
+- Any other pair in the group is compared as b compares it. If b has no view on the pair, or lacks one of the two, they become incomparable, and no later tie-breaker fills that gap.
+
+So if w, x, y and z are tied, and b only says that w beats x, then y and z stay tied, and each is incomparable with w and with x.
+
+To apply several tie-breakers in turn, chain the calls, with the most important first:
+
+```stet
+import local/preferences { Ranking }
+
+fn main() {
+  points = Map<Text, Int>.of_pairs([("ann", 3), ("bob", 3), ("cat", 1), ("dan", 1)])
+  ratings = Map<Text, Int>.of_pairs([("ann", 2000), ("bob", 2100), ("cat", 1900), ("dan", 1800)])
+  by_points = Ranking<Text>.by_score(points.keys(), player => points[player])
+  by_games = Ranking<Text>.of([:better("ann", "cat"), :better("bob", "dan"), :better("dan", "cat")])
+  by_rating = Ranking<Text>.by_score(ratings.keys(), player => ratings[player])
+
+  // The games put dan above cat. They say nothing of ann against bob, so the ratings decide.
+  standings = by_points.break_ties(by_games).break_ties(by_rating)
+  Console.print("{standings.tiers()}")  // [["bob"], ["ann"], ["dan"], ["cat"]]
+}
+```
+`a.break_ties(b).break_ties(c)` may differ from `a.break_ties(b.break_ties(c))`, in which c only settles the ties of b. They're equal when all three have the same items, and b and c have no gaps.
+
 ## Size
 `compare` takes constant time. Ties are cheap, since the cost goes by the number of *groups* of tied items: g groups take about g²/16 bytes, and most other calls take time in proportion to g². On one core, those calls took under a second for 10,000 untied items, up to 17 seconds for 40,000, and 2 seconds for three million items in 300 groups. These can cost more:
-- **`product`, `agreement` and `break_ties`** cost what their result's groups do. A product has a group for each pair of groups, and the other two have one for each pair that shares an item. So breaking the ties of three million items in 300 groups, by an unrelated score with 300 values, made 90,000 groups, and took 13 seconds and 1.2 GB.
+- **`product`, `agreement` and `break_ties`** cost what their result's groups do. A product has a group for each pair of groups, and the other two have at most one for each pair that shares an item. So breaking the ties of three million items in 300 groups, by an unrelated score with 300 values, made 90,000 groups, and took 13 seconds and 1.2 GB.
 - **`distance`** takes time in proportion to g for each pair of groups that shares an item. For three million items and two unrelated scores, that was half a second with 300 groups each, and 5 seconds with 1,000. `==` doesn't have this cost.
 - **`merge`** takes time and memory for each statement. A ranking that didn't come from `of` or `merge` is merged, and quoted in a `Conflict`, by its fewest statements, and m incomparable items stacked above n others need m × n of those. Merging 5,000 above 5,000 took 4 seconds and 2 GB, and 10,000 above 10,000 took 18 seconds and 8.5 GB.
 
@@ -64,7 +90,8 @@ Rankings are values, and no call changes one. To add a statement, merge with a r
 The proofs are checked for rankings of Int items, and for Int and Text scores. They cover the calls that return or are refused, and assume the claims of Stet's own libraries. The claims stand at the top of each function, proved.stet has the laws that relate several, and chains.stet says what "follows from" and "a circle" mean.
 - Every ranking is transitive, however it was made. A chain of ties is a tie, and a chain with a strict step is strict.
 - Two items are tied exactly when each is at least as good as the other, and incomparable exactly when neither is.
-- Breaking ties never reverses or drops a strict preference, and never fills a gap.
+- Breaking ties never reverses or drops a strict preference, and never fills a gap. A tied group stays tied if the tie-breaker prefers none of its items to another.
+- Two tie-breakers that have just the ranking's items, and no gaps, can be grouped either way.
 - `by_score`, `filter`, `agreement`, `break_ties`, `stack_above` and `product` give exactly the items and verdicts that are described above. For `by_score` and `filter`, that's for a function whose answer depends only on the item.
 - A stack is refused exactly when the rankings share an item, and the refusal lists just those, each once.
 - `best` has exactly the items that nothing is preferred to, each once.
