@@ -12,6 +12,9 @@ None.
 6. Nothing beats a best item, and no item is in a tier above one that beats it.
 7. The fewest statements give the same ranking back, and none of them can be spared.
 8. If a tie-breaker prefers no item of a tied group to another of that group, the group stays tied.
+9. Every finding that a pool overrules is a step of a real circle of findings in which no step is weaker, and the pool's result holds nothing that doesn't follow from the findings.
+10. A pool's result holds every preference and tie that all of its rankings hold. If they can all be merged, it equals their merge.
+11. The order of the rankings in a pool never changes a verdict.
 
 ## Rules that the owner has settled
 - An item is *untouched* if the tie-breaker neither prefers it to another item of its own tied group, nor prefers one of those to it. Implied preferences count, and an item that the tie-breaker lacks is untouched. The untouched items of a group stay tied with one another. Any other pair in the group is compared as the tie-breaker compares it, and becomes incomparable if it has no view on the pair or lacks one of the two.
@@ -21,9 +24,14 @@ None.
 - A distance counts the facts "at least as good as" that just one ranking holds.
 - Some tens of thousands of tied groups is large enough. Don't redesign for more, and keep the measured costs in README.md.
 - A step's source says who is quoted, and not who agrees. It's `:both` only if both rankings are quoted by that very statement, and not if one of them merely implies it.
+- In a pool, a ranking counts as many times as its weight, which is 1 unless it's given. A weight that isn't from 1 to a billion is refused, naming the first such ranking. Disagreement is never refused.
+- A pair's *finding* is the preference that has more weight than its reverse, by that *margin*, however much weight ties them. If the two have equal weight and more than that ties them, it's a tie, by the excess. Implied verdicts count, and a ranking with no view abstains. A smaller margin is *weaker*, and at equal margins a tie is weaker than a preference.
+- A preference is set aside if it's a step of a circle of findings with no weaker step, even if the others are set aside too. So is a tie, but its circle can't use a preference that was set aside, and may pass an item or a tie twice. The result holds the remaining findings and what follows. A finding is *overruled* only if the result doesn't hold it.
 
 ## Other rules
 - Lists of items come in the order in which the ranking first met them.
 - Stating that an item is tied with itself only adds the item. Stating that it's better than itself is a circle of one statement.
-- If there are several circles, just one is reported. No item is passed twice in it, so each of its statements is needed for that contradiction.
+- If a refusal has several circles, just one is reported. No item is passed twice in it, so each of its statements is needed for that contradiction.
 - A circle begins with a strict statement, and each statement ends at the item that the next begins with, so a tie may be quoted the other way round.
+- A pool's overruled findings that are equally strong come in no promised order, and an overruled tie names first the item that was met first.
+- The circle for an overruled finding is a shortest one, and a preference's circle begins with that preference.
