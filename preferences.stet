@@ -2,7 +2,7 @@
 
 pub module
 
-part proofs/distance, proofs/preferences
+part pooling, proofs/distance, proofs/preferences
 
 import ./chains {
   by_induction, implies, implies_by_way_of, implies_itself, implies_what_was_said, is_circle,
@@ -14,6 +14,7 @@ import ./inference
 import ./numbering { Numbered, fills_groups, has_member, number_in_order }
 import ./order { Order, Pair, compare_pairs, has_every_depth, no_group }
 import ./statement
+import ./tally { Tallies }
 import ./verdict { Rule }
 
 // `:better(a, b)` says that a is strictly preferred to b, and `:tied(a, b)` that they're equally
@@ -34,6 +35,9 @@ pub type Citation<T> = conflict.Citation<T>
 
 // `:first`, `:second` or `:both`, of the two rankings in `first.merge(second)`.
 pub type Source = conflict.Source
+
+// The weights in a Pool that hold one item to be `better` than another, `worse`, and `tied`.
+pub type Tally = tally.Tally
 
 // Why two rankings can't be stacked: these items are in both, and would be better than themselves.
 pub data Overlap<T> { items: List<T> }

@@ -1,0 +1,48 @@
+// Pools many rankings into one, by how much weight supports each view.
+
+part of preferences
+
+const max_weight = 1_000_000_000
+
+// A ranking that counts as `weight` copies of itself.
+pub data Vote<T: Key + Copy + Owned> { ranking: Ranking<T>, weight: Int = 1 }
+
+// Why votes were refused. `position` counts from 0, and is that of the first whose weight is wrong.
+pub data InvalidWeight { position: Size, weight: Int }
+
+InvalidWeight is Shown {
+  fn text(self) -> Text {
+    "the ranking at position {@position} (counting from 0) has the weight {@weight}, "
+      + "which isn't from 1 to {max_weight.with_commas()}"
+  }
+}
+
+// Many rankings pooled into one, with an account of how that was reached.
+pub type Pool<T: Key + Copy + Owned> { tallies: Tallies<T> }
+
+// Pools rankings that all have the weight 1.
+pub fn Pool.of(rankings: [Ranking<T>]) -> Pool<T> {
+  pooled(rankings.map(ranking => Vote { ranking }))
+}
+
+// Pools rankings by their weights, each of which has to be from 1 to a billion.
+pub fn Pool.of_weighted(votes: [Vote<T>]) -> Pool<T> fails InvalidWeight {
+  if votes.find_where(vote => not (1 <= vote.weight <= max_weight)) is some(position) {
+    fail InvalidWeight { position, weight: votes[position].weight }
+  }
+
+  pooled(votes)
+}
+
+fn pooled<T: Key + Copy + Owned>(votes: [Vote<T>]) -> Pool<T> {
+  var tallies = Tallies<T>.new(votes.flat_map(vote => vote.ranking.items()))
+  for vote in votes {
+    tallies.add(vote.ranking.groups, vote.ranking.order, vote.weight)
+  }
+
+  Pool { tallies }
+}
+
+// Returns the weights of the rankings that prefer a, that prefer b and that tie them, or none
+// unless a and b are two different items of the pool.
+pub fn Pool.tally(self, a: T, b: T) -> Tally? { @tallies.get(a, b) }
