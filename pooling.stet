@@ -18,7 +18,13 @@ InvalidWeight is Shown {
 }
 
 // Many rankings pooled into one, with an account of how that was reached.
-pub type Pool<T: Key + Copy + Owned> { tallies: Tallies<T> }
+pub type Pool<T: Key + Copy + Owned> {
+  // It holds the findings that weren't set aside, and all that follows from them.
+  pub readonly ranking: Ranking<T>,
+  tallies: Tallies<T>,
+  // Every finding, strongest first.
+  findings: List<Finding<T>>,
+}
 
 // Pools rankings that all have the weight 1.
 pub fn Pool.of(rankings: [Ranking<T>]) -> Pool<T> {
@@ -40,9 +46,23 @@ fn pooled<T: Key + Copy + Owned>(votes: [Vote<T>]) -> Pool<T> {
     tallies.add(vote.ranking.groups, vote.ranking.order, vote.weight)
   }
 
-  Pool { tallies }
+  findings = tallies.findings()
+  standing = set_aside(:preferences, findings, tallies.items)
+  remaining = set_aside(:ties, standing, tallies.items).map(each => each.statement)
+
+  // Nobody stated the findings, so a later refusal quotes the result by its fewest statements.
+  inference.Inferred { groups, order } = inference.infer(tallies.items.keys(), remaining) catch _ {
+    panic("every circle has lost its weakest step")
+  }
+
+  Pool { ranking: Ranking { groups, order }, tallies, findings }
 }
 
 // Returns the weights of the rankings that prefer a, that prefer b and that tie them, or none
 // unless a and b are two different items of the pool.
 pub fn Pool.tally(self, a: T, b: T) -> Tally? { @tallies.get(a, b) }
+
+// Returns the findings that the pool's ranking doesn't hold, strongest first.
+pub fn Pool.overruled(self) -> List<Finding<T>> {
+  @findings.filter(each => not @ranking.holds(each.statement))
+}

@@ -8,8 +8,10 @@ import ./chains {
   by_induction, implies, implies_by_way_of, implies_itself, implies_what_was_said, is_circle,
   is_circle_of, mentions, was_said,
 }
+import ./circles { set_aside }
 import ./conflict
 import ./differences { count_differences, differences, differs }
+import ./finding
 import ./inference
 import ./numbering { Numbered, fills_groups, has_member, number_in_order }
 import ./order { Order, Pair, compare_pairs, has_every_depth, no_group }
@@ -38,6 +40,9 @@ pub type Source = conflict.Source
 
 // The weights in a Pool that hold one item to be `better` than another, `worse`, and `tied`.
 pub type Tally = tally.Tally
+
+// The `statement` that a pair's Tally supports, and its `margin`.
+pub type Finding<T> = finding.Finding<T>
 
 // Why two rankings can't be stacked: these items are in both, and would be better than themselves.
 pub data Overlap<T> { items: List<T> }

@@ -1,5 +1,6 @@
 // Adds up the weight that's behind each view of each pair of items.
 
+import ./finding { Finding }
 import ./order { Order }
 import ./verdict { Verdict }
 
@@ -17,6 +18,19 @@ fn Tally.add(edit self, verdict: Verdict, weight: Int) {
 
 // Returns the tally of the same two items, taken the other way round.
 fn Tally.reversed(self) -> Tally { Tally { better: @worse, worse: @better, tied: @tied } }
+
+// Returns what this tally of a against b finds, if anything.
+fn Tally.finding<T: Copy>(self, a: T, b: T) -> Finding<T>? {
+  if @better > @worse {
+    Finding { statement: :better(a, b), margin: @better - @worse }
+  } else if @worse > @better {
+    Finding { statement: :better(b, a), margin: @worse - @better }
+  } else if @tied > @better {
+    Finding { statement: :tied(a, b), margin: @tied - @better }
+  } else {
+    none
+  }
+}
 
 // The key is two positions in a set of items, with the lower one first. A pair on which nobody has
 // a view is left out, since rankings that each see a few of many items leave most pairs so.
@@ -39,6 +53,19 @@ pub fn Tallies.get(self, a: T, b: T) -> Tally? {
 
 fn tally_at(counts: Counts, first: Size, second: Size) -> Tally {
   counts.get((first, second)) else Tally {}
+}
+
+// Returns the finding of each pair that has one, strongest first.
+pub fn Tallies.findings(self) -> List<Finding<T>> {
+  var findings = List<Finding<T>>()
+  for (first, second), tally in @counts {
+    if tally.finding(@items.key_at(first), @items.key_at(second)) is some(finding) {
+      findings.push(finding)
+    }
+  }
+
+  findings.sort_by_int(finding => -finding.strength())
+  findings
 }
 
 // Counts the verdicts of the ranking that has these groups and this order.

@@ -1,7 +1,7 @@
 // A slow, plain pool that's written from the rule's words, and the panels to compare it on.
 
-import preferences { Pool, Tally, Verdict, Vote }
-import ./model { Item, Model, Person }
+import preferences { Finding, Pool, Statement, Tally, Verdict, Vote }
+import ./model { Item, Model, Person, all_items, all_pairs, model_of }
 
 // With such small weights, margins are often equal.
 type Weight = Int where 1 <= it <= 3
@@ -34,4 +34,51 @@ fn ModelPool.count(self, a: Item, b: Item, verdict: Verdict) -> Int {
 pub fn ModelPool.tally(self, a: Item, b: Item) -> Tally? {
   if a == b or not @has(a) or not @has(b) { return none }
   Tally { better: @count(a, b, :better), worse: @count(b, a, :better), tied: @count(a, b, :tied) }
+}
+
+// A tie is listed both ways round.
+pub fn ModelPool.findings(self) -> List<Finding<Item>> {
+  var findings = List<Finding<Item>>()
+  for (a, b) in all_pairs() {
+    Tally { better, worse, tied } = @tally(a, b) else continue
+    if better > worse {
+      findings.push(Finding { statement: :better(a, b), margin: better - worse })
+    }
+
+    if better == worse and tied > better {
+      findings.push(Finding { statement: :tied(a, b), margin: tied - better })
+    }
+  }
+
+  findings
+}
+
+pub fn is_weaker(a: Finding<Item>, b: Finding<Item>) -> Bool {
+  a.margin < b.margin
+    or (a.margin == b.margin and a.statement is :tied(_, _) and b.statement is :better(_, _))
+}
+
+// Whether the steps that are no weaker lead from the finding to a preference, and from that back.
+fn is_weakest_of_circle(finding: Finding<Item>, steps: [Finding<Item>]) -> Bool {
+  usable = steps.filter(step => not is_weaker(step, finding)).map(step => step.statement)
+  facts = model_of(usable).facts
+  usable.any(said => {
+    said is :better(high, low)
+      and facts.has((finding.statement.right(), high))
+      and facts.has((low, finding.statement.left()))
+  })
+}
+
+// The findings that a tie's circle may use.
+pub fn standing_among(findings: [Finding<Item>]) -> List<Finding<Item>> {
+  findings.filter(each => each.statement is :tied(_, _) or not is_weakest_of_circle(each, findings))
+}
+
+pub fn ModelPool.result(self) -> Model {
+  standing = standing_among(@findings())
+  remaining = standing.filter(each => {
+    each.statement is :better(_, _) or not is_weakest_of_circle(each, standing)
+  })
+
+  model_of(remaining.map(each => each.statement), all_items().filter(item => @has(item)))
 }

@@ -1,6 +1,6 @@
-import preferences { InvalidWeight, Pool, Ranking, Statement, Tally, Vote }
-import ./model { all_pairs }
-import ./panel { Panel }
+import preferences { Finding, InvalidWeight, Pool, Ranking, Statement, Tally, Vote }
+import ./model { all_pairs, expect_same }
+import ./panel { Panel, is_weaker }
 
 // Reads a ranking such as "a > b ~ c".
 fn ranking_of(line: Str) -> Ranking<Text> {
@@ -61,4 +61,103 @@ test "tallies are those of the model" (panel: Panel) {
   for (a, b) in all_pairs() {
     expect pool.tally(a, b) == model.tally(a, b) and copies.tally(a, b) == model.tally(a, b)
   }
+}
+
+fn overruled_in(pool: Pool<Text>) -> List<Text> { pool.overruled().map(each => "{each}") }
+
+fn no_view_on(items: Str) -> Ranking<Text> {
+  Ranking<Text>.of([], items.words().map(word => copy word))
+}
+
+test "majorities that make no circle are all held" {
+  pool = pool_of("a > b > c; a > c > b; b > a > c")
+  expect pool.ranking == ranking_of("a > b > c") and pool.overruled().is_empty()
+}
+
+test "a circle loses its weakest step, or all of those that are equally weak" {
+  pool = pool_of("a > b > c ×4; b > c > a ×3; c > a > b ×2")
+  expect pool.ranking == ranking_of("a > b > c") and overruled_in(pool) == ["c > a (1)"]
+
+  even = pool_of("a > b > c; b > c > a; c > a > b")
+  expect even.ranking == no_view_on("a b c")
+  expect overruled_in(even).sorted() == ["a > b (1)", "b > c (1)", "c > a (1)"]
+}
+
+test "a tie is only found where neither item has more weight" {
+  expect pool_of("a ~ b ×2; a > b").ranking == ranking_of("a > b")
+  expect pool_of("a > b; b > a; a ~ b").ranking == no_view_on("a b")
+  expect pool_of("a > b; b > a; a ~ b").overruled().is_empty()
+  expect pool_of("a > b; b > a; a ~ b ×2").ranking == ranking_of("a ~ b")
+}
+
+test "the result has every item in the order first met, and all that follows" {
+  ranking = pool_of("a ~ b; b > c; d").ranking
+  expect ranking.items() == ["a", "b", "c", "d"]
+  expect ranking == ranking_of("a ~ b > c").merge(ranking_of("d"))
+  expect pool_of("d; c > a; b > a").ranking.items() == ["d", "c", "a", "b"]
+}
+
+test "no rankings give an empty one" {
+  pool = Pool<Text>.of([])
+  expect pool.ranking.size() == 0 and pool.overruled().is_empty() and pool.tally("a", "b") is none
+  expect Pool<Text>.of_weighted([]).ranking.size() == 0
+}
+
+test "ties give way to a preference of the same margin, but not of a smaller one" {
+  pool = pool_of("a ~ b; b ~ c; a > c")
+  expect pool.ranking == ranking_of("a > c").merge(ranking_of("b"))
+  expect overruled_in(pool).sorted() == ["a ~ b (1)", "b ~ c (1)"]
+
+  doubled = pool_of("a ~ b ×2; b ~ c ×2; a > c")
+  expect doubled.ranking == ranking_of("a ~ b ~ c") and overruled_in(doubled) == ["a > c (1)"]
+}
+
+test "a preference's circle can use steps that are set aside too" {
+  pool = pool_of("a > b ×3; b > c ×3; c > a ×3; b > d; d > a")
+  expect pool.ranking == no_view_on("a b c d")
+  expect overruled_in(pool)[..3].sorted() == ["a > b (3)", "b > c (3)", "c > a (3)"]
+  expect overruled_in(pool)[3..].sorted() == ["b > d (1)", "d > a (1)"]
+}
+
+test "a tie's circle can't use a preference that was set aside, but can pass a tie twice" {
+  pool = pool_of("a > b; b > c; c > a; a ~ d")
+  expect pool.ranking == ranking_of("a ~ d").merge(no_view_on("b c"))
+  expect overruled_in(pool).sorted() == ["a > b (1)", "b > c (1)", "c > a (1)"]
+
+  tied = pool_of("a > b; b > c; c ~ a; a ~ d")
+  expect tied.ranking == ranking_of("a > b > c").merge(ranking_of("d"))
+  expect overruled_in(tied).sorted() == ["a ~ c (1)", "a ~ d (1)"]
+}
+
+test "a finding that's set aside isn't overruled if the result holds it anyway" {
+  pool = pool_of("a > b; b > c; c > a ×2; a > d ×2; d > b ×2")
+  expect pool.ranking == ranking_of("c > a > d > b") and overruled_in(pool) == ["b > c (1)"]
+}
+
+test "a merge quotes a pool's result by its fewest statements" {
+  _ = pool_of("a > b > c").ranking.merge(ranking_of("c > a")) catch refusal {
+    expect "{refusal}"
+      == "the rankings contradict each other: a > b (first), b > c (first), c > a (second)"
+    return
+  }
+
+  expect false
+}
+
+test "the result and the overruled findings are those of the model" (panel: Panel) {
+  (pool, model) = (panel.pool(), panel.model())
+  result = model.result()
+  expect_same(pool.ranking, result)
+  items = Set.of(panel.votes().flat_map(vote => vote.ranking.items())).keys()
+  expect pool.ranking.items() == items
+
+  expected = model.findings().filter(each => match each.statement {
+    :better(a, b) => result.compare(a, b) != :better
+    :tied(a, b) =>
+      result.compare(a, b) != :tied and items.first_where(it => it == a or it == b) == a
+  })
+
+  overruled = pool.overruled()
+  expect overruled.size == expected.size and Set.of(overruled) == Set.of(expected)
+  for at in 1..overruled.size { expect not is_weaker(overruled[at - 1], overruled[at]) }
 }
