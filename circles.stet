@@ -1,5 +1,6 @@
-// Sets aside the findings that are the weakest step of a circle.
+// Sets aside the findings that are the weakest step of a circle, and finds such a circle.
 
+import graph { Network }
 import ./finding { Finding }
 import ./reach { Reach }
 
@@ -32,4 +33,65 @@ pub fn set_aside<T: Key + Copy + Owned>(
   }
 
   kept
+}
+
+// Findings that can't all be true. Each one's right item is the next one's left, the last leads
+// back to the first, and the first is a preference. A tie may be turned round to fit.
+pub data Circle<T> { steps: List<Finding<T>> }
+
+Circle<T: Shown> is Shown {
+  fn text(self) -> Text {
+    "these findings go round in a circle: {@steps.map(step => "{step}").join(", ")}"
+  }
+}
+
+// Returns a shortest circle of the findings that has `weakest` as a step, and no weaker one. It
+// panics if there's none.
+pub fn circle_through<T: Key + Copy + Owned>(
+  weakest: Finding<T>,
+  findings: [Finding<T>],
+  items: Set<T>,
+) -> Circle<T> {
+  usable = findings
+    .filter(finding => finding.strength() >= weakest.strength())
+    .flat_map(finding => finding.steps())
+
+  // A tie is tried both ways, since going round the wrong way could pass it three times.
+  ways_round = weakest.steps().map(first => shortest_way_round(first, usable, items))
+  steps = ways_round.min_by(way => way.size) else panic("a finding is at least one step")
+  start = steps.find_where(step => step.is_preference()) else panic("a circle has a preference")
+  Circle { steps: steps[start..] + steps[..start] }
+}
+
+// Returns the fewest steps that begin with `first`, end where it begins, and have a preference.
+fn shortest_way_round<T: Key + Copy + Owned>(
+  first: Finding<T>,
+  usable: [Finding<T>],
+  items: Set<T>,
+) -> List<Finding<T>> {
+  // Each item has a node for before any preference has been passed, and one for after. So each
+  // step has two edges.
+  var edges = List<(Int, Int)>()
+  for step in usable {
+    (left, right) = (node_of(step.statement.left(), items), node_of(step.statement.right(), items))
+    edges.push((left, right + Int(step.is_preference())))
+    edges.push((left + 1, right + 1))
+  }
+
+  network = Network.from_edges(2 * items.size, edges) else {
+    panic("a graph has room for 2^30 nodes and edges")
+  }
+
+  from = node_of(first.statement.right(), items) + Int(first.is_preference())
+  to = node_of(first.statement.left(), items) + 1
+  way_back = network.shortest_path(from, to, List.filled(edges.size, u32(1))) else {
+    panic("a finding that was set aside is on a circle")
+  }
+
+  [first] + way_back.edges.map(edge => usable[edge / 2])
+}
+
+// Returns the first of the item's two nodes.
+fn node_of<T: Key + Copy + Owned>(item: T, items: Set<T>) -> Int {
+  2 * (items.position(item) else panic("findings are about the given items"))
 }

@@ -24,6 +24,8 @@ pub type Pool<T: Key + Copy + Owned> {
   tallies: Tallies<T>,
   // Every finding, strongest first.
   findings: List<Finding<T>>,
+  // The same, less the preferences that were set aside. A tie's circle is made of these.
+  standing: List<Finding<T>>,
 }
 
 // Pools rankings that all have the weight 1.
@@ -55,7 +57,7 @@ fn pooled<T: Key + Copy + Owned>(votes: [Vote<T>]) -> Pool<T> {
     panic("every circle has lost its weakest step")
   }
 
-  Pool { ranking: Ranking { groups, order }, tallies, findings }
+  Pool { ranking: Ranking { groups, order }, tallies, findings, standing }
 }
 
 // Returns the weights of the rankings that prefer a, that prefer b and that tie them, or none
@@ -65,4 +67,17 @@ pub fn Pool.tally(self, a: T, b: T) -> Tally? { @tallies.get(a, b) }
 // Returns the findings that the pool's ranking doesn't hold, strongest first.
 pub fn Pool.overruled(self) -> List<Finding<T>> {
   @findings.filter(each => not @ranking.holds(each.statement))
+}
+
+// Returns a shortest circle that set a finding aside, or none unless this is the statement of an
+// overruled finding. A tie can be given either way round.
+pub fn Pool.circle_for(self, said: Statement<T>) -> Circle<T>? {
+  if @ranking.holds(said) { return none }
+  asked = Set.of([said])
+  weakest = try @findings.first_where(each => each.statement.is_among(asked))
+  circle_through(
+    weakest,
+    if weakest.is_preference() { @findings } else { @standing },
+    @tallies.items,
+  )
 }

@@ -8,7 +8,7 @@ import ./chains {
   by_induction, implies, implies_by_way_of, implies_itself, implies_what_was_said, is_circle,
   is_circle_of, mentions, was_said,
 }
-import ./circles { set_aside }
+import ./circles { circle_through, set_aside }
 import ./conflict
 import ./differences { count_differences, differences, differs }
 import ./finding
@@ -43,6 +43,9 @@ pub type Tally = tally.Tally
 
 // The `statement` that a pair's Tally supports, and its `margin`.
 pub type Finding<T> = finding.Finding<T>
+
+// Why a Pool set a finding aside. Its `steps` are findings, and none is weaker than that one.
+pub type Circle<T> = circles.Circle<T>
 
 // Why two rankings can't be stacked: these items are in both, and would be better than themselves.
 pub data Overlap<T> { items: List<T> }

@@ -1,16 +1,31 @@
 // A slow, plain pool that's written from the rule's words, and the panels to compare it on.
 
 import preferences { Finding, Pool, Statement, Tally, Verdict, Vote }
+import random
 import ./model { Item, Model, Person, all_items, all_pairs, model_of }
 
-// With such small weights, margins are often equal.
-type Weight = Int where 1 <= it <= 3
+pub data Judge { person: Person, weight: Size }
+pub data Panel { judges: List<Judge> }
 
-pub data Judge { person: Person, weight: Weight }
+// Generated judges hardly ever make a circle, so these are drawn to disagree about a few items.
+// With small weights, margins are often equal.
+pub fn drawn_panel(seed: Int) -> Panel {
+  var rng = random.new(seed)
+  (item_count, most_said, most_weight) = (3 + rng.below(5), 1 + rng.below(6), 1 + rng.below(4))
+  tenths_tied = rng.below(9)
+  judges = List.filled_by(rng.below(16), _ => {
+    var said = List<Statement<Item>>()
+    for _ in 0..=rng.below(most_said) {
+      (a, b) = (rng.below(item_count), rng.below(item_count))
+      said.push(if rng.below(10) < tenths_tied { :tied(a, b) } else { :better(a, b) })
+    }
 
-type Judges = List<Judge> where it.size <= 6
+    person = Person { said, shown: [rng.below(item_count)] }
+    Judge { person, weight: 1 + rng.below(most_weight) }
+  })
 
-pub data Panel { judges: Judges }
+  Panel { judges }
+}
 
 pub fn Panel.votes(self) -> List<Vote<Item>> {
   @judges.map(judge => Vote { ranking: judge.person.ranking(), weight: judge.weight })

@@ -1,6 +1,6 @@
 import preferences { Finding, InvalidWeight, Pool, Ranking, Statement, Tally, Vote }
-import ./model { all_pairs, expect_same }
-import ./panel { Panel, is_weaker }
+import ./model { all_pairs, expect_same, was_said }
+import ./panel { drawn_panel, is_weaker, standing_among }
 
 // Reads a ranking such as "a > b ~ c".
 fn ranking_of(line: Str) -> Ranking<Text> {
@@ -55,7 +55,8 @@ test "the largest weights add up exactly" {
   expect Pool.of_weighted(votes).tally("a", "b") == Tally { better: 10_000_000_000 }
 }
 
-test "tallies are those of the model" (panel: Panel) {
+test "tallies are those of the model" (seed: Int) {
+  panel = drawn_panel(seed)
   (pool, model) = (panel.pool(), panel.model())
   copies = Pool.of(panel.votes().flat_map(vote => List.filled(vote.weight, vote.ranking)))
   for (a, b) in all_pairs() {
@@ -134,6 +135,39 @@ test "a finding that's set aside isn't overruled if the result holds it anyway" 
   expect pool.ranking == ranking_of("c > a > d > b") and overruled_in(pool) == ["b > c (1)"]
 }
 
+fn circle_in(lines: Str, said: Statement<Text>) -> Text? {
+  pool_of(lines).circle_for(said).map(circle => circle.steps.map(step => "{step}").join(", "))
+}
+
+test "a preference's circle begins with it, and has each step's margin" {
+  expect pool_of("a > b > c ×4; b > c > a ×3; c > a > b ×2")
+      .circle_for(:better("c", "a"))
+      .map(circle => "{circle}")
+    == "these findings go round in a circle: c > a (1), a > b (3), b > c (5)"
+  expect circle_in("a ~ b ×2; b ~ c ×2; a > c", :better("a", "c"))
+    == "a > c (1), c ~ b (2), b ~ a (2)"
+  expect circle_in("a > b ×3; b > c ×3; c > a ×3; b > d; d > a", :better("b", "d"))
+    == "b > d (1), d > a (1), a > b (3)"
+}
+
+test "a tie's circle begins with a preference, and only passes the tie twice if it has to" {
+  expect circle_in("a > b; b > c; c ~ a; a ~ d", each(:tied("a", "d"), :tied("d", "a")))
+    == "a > b (1), b > c (1), c ~ a (1), a ~ d (1), d ~ a (1)"
+  expect circle_in(each("a ~ c; a > b; b > c", "c ~ a; a > b; b > c"), :tied("a", "c"))
+    == "a > b (1), b > c (1), c ~ a (1)"
+}
+
+test "only an overruled finding has a circle" {
+  said: Statement<Text> = each(
+    :better("a", "b"),
+    :better("c", "a"),
+    :better("c", "b"),
+    :tied("b", "c"),
+    :better("z", "a"),
+  )
+  expect circle_in("a > b; b > c; c > a ×2; a > d ×2; d > b ×2", said) is none
+}
+
 test "a merge quotes a pool's result by its fewest statements" {
   _ = pool_of("a > b > c").ranking.merge(ranking_of("c > a")) catch refusal {
     expect "{refusal}"
@@ -144,7 +178,8 @@ test "a merge quotes a pool's result by its fewest statements" {
   expect false
 }
 
-test "the result and the overruled findings are those of the model" (panel: Panel) {
+test "the result and the overruled findings are those of the model" (seed: Int) {
+  panel = drawn_panel(seed)
   (pool, model) = (panel.pool(), panel.model())
   result = model.result()
   expect_same(pool.ranking, result)
@@ -160,4 +195,25 @@ test "the result and the overruled findings are those of the model" (panel: Pane
   overruled = pool.overruled()
   expect overruled.size == expected.size and Set.of(overruled) == Set.of(expected)
   for at in 1..overruled.size { expect not is_weaker(overruled[at - 1], overruled[at]) }
+}
+
+test "each overruled finding is the weakest step of a real circle" (seed: Int) {
+  panel = drawn_panel(seed)
+  (pool, findings) = (panel.pool(), panel.model().findings())
+  standing = standing_among(findings)
+  for weakest in pool.overruled() {
+    circle = pool.circle_for(weakest.statement) else panic("it has a circle")
+    said = circle.steps.map(step => step.statement)
+    expect said[0] is :better(_, _) and was_said(weakest.statement, said)
+    for at, step in circle.steps {
+      expect step.statement.right() == said[(at + 1) % said.size].left()
+      expect findings.has(step) and not is_weaker(step, weakest)
+      expect weakest.is_preference() or standing.has(step)
+
+      visits = said.count(each => each.left() == step.statement.left())
+      passes = said.count(each => was_said(each, [step.statement]))
+      expect visits <= if weakest.is_preference() { 1 } else { 2 }
+      expect passes <= if step.is_preference() { 1 } else { 2 }
+    }
+  }
 }
