@@ -1,7 +1,7 @@
 // The model has only seven items. These rankings have long chains, many circles at once, and more
 // groups than one word of a BitSet holds, which tries the checks on the graph library's searches.
 
-import preferences { Ranking, Statement }
+import preferences { Pool, Ranking, Statement, Vote }
 import random
 
 const item_count = 90
@@ -99,4 +99,51 @@ test "a few large groups of ties are broken as the facts say" (seed: Int) {
   }))
 
   expect facts_in(first.break_ties(tiebreaker)) == expected
+}
+
+test "a pool sets aside just the weakest steps of circles" (seed: Int) {
+  var rng = random.new(seed)
+
+  // Each pair is judged at most once, so each statement is a finding, and its weight is its margin.
+  var judged = Set<(Int, Int)>(), findings = List<(Statement<Int>, Int)>()
+  for said in draw_statements(edit rng) + draw_statements(edit rng).first_items(rng.below(30)) {
+    (a, b) = (said.left(), said.right())
+    if a != b and judged.add((min(a, b), max(a, b))) { findings.push((said, 1 + rng.below(3))) }
+  }
+
+  var standing = findings.filter(((said, _)) => said is :tied(_, _)), kept = List<Statement<Int>>()
+  for margin in reverse 1..4 {
+    facts = facts_of(steps_from(findings, margin, margin + 1))
+    for (said, weight) in findings {
+      if weight == margin and said is :better(a, b) and not facts[b][a] {
+        standing.push((said, weight))
+        kept.push(said)
+      }
+    }
+
+    usable = steps_from(standing, margin, margin)
+    onward = facts_of(usable)
+    for (said, weight) in findings {
+      if weight == margin and said is :tied(a, b) {
+        is_on_circle =
+          usable.any(step => step is :better(high, low) and onward[b][high] and onward[low][a])
+        if not is_on_circle { kept.push(said) }
+      }
+    }
+  }
+
+  votes = findings.map(((said, weight)) => Vote { ranking: Ranking.of([said]), weight })
+  pool = Pool.of_weighted(votes + [Vote { ranking: Ranking.of([], all_items()) }])
+  expect facts_in(pool.ranking) == facts_of(kept)
+}
+
+// The preferences and the ties that have at least these margins.
+fn steps_from(
+  findings: [(Statement<Int>, Int)],
+  preferred_by: Int,
+  tied_by: Int,
+) -> List<Statement<Int>> {
+  findings
+    .filter(((said, margin)) => margin >= if said is :tied(_, _) { tied_by } else { preferred_by })
+    .map(((said, _)) => said)
 }

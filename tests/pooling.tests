@@ -1,5 +1,7 @@
 import preferences { Finding, InvalidWeight, Pool, Ranking, Statement, Tally, Vote }
-import ./model { all_pairs, expect_same, was_said }
+import random
+import ./history { History }
+import ./model { Person, all_pairs, expect_same, was_said }
 import ./panel { drawn_panel, is_weaker, standing_among }
 
 // Reads a ranking such as "a > b ~ c".
@@ -216,4 +218,38 @@ test "each overruled finding is the weakest step of a real circle" (seed: Int) {
       expect passes <= if step.is_preference() { 1 } else { 2 }
     }
   }
+}
+
+test "what every ranking holds is kept, however they disagree on the rest" (seed: Int) {
+  panel = drawn_panel(seed)
+  common = drawn_panel(seed +% 1).judges.first() else return
+  votes = panel.judges.map(judge => {
+    person = Person { said: common.person.said + judge.person.said, shown: [] }
+    Vote { ranking: person.ranking(), weight: judge.weight }
+  })
+
+  pooled = Pool.of_weighted(votes).ranking
+  if not votes.is_empty() {
+    expect common.person.statements().all(said => pooled.holds(said))
+  }
+}
+
+test "rankings that can be merged pool to their merge, however they were made" (
+  histories: [History; 3],
+  weights: [u8; 3],
+) {
+  votes = List.filled_by(3, at => {
+    Vote { ranking: histories[at].made().ranking, weight: 1 + Int(weights[at]) }
+  })
+
+  merged = votes[0].ranking.merge(votes[1].ranking).merge(votes[2].ranking) catch _ { return }
+  pool = Pool.of_weighted(votes)
+  expect pool.ranking == merged and pool.overruled().is_empty()
+}
+
+test "the order of the rankings changes no verdict" (seed: Int) {
+  var rng = random.new(seed), votes = drawn_panel(seed).votes()
+  before = Pool.of_weighted(votes).ranking
+  rng.shuffle(edit votes)
+  expect Pool.of_weighted(votes).ranking == before
 }
