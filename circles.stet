@@ -18,6 +18,8 @@ pub fn set_aside<T: Key + Copy + Owned>(
   findings: [Finding<T>],
   items: Set<T>,
 ) -> List<Finding<T>> {
+  claim every finding in result { findings.has(finding) }
+
   var reach = Reach.new(items), added = 0, kept = List<Finding<T>>()
   for finding in findings {
     if kind.covers(finding) {

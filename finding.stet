@@ -12,10 +12,29 @@ Finding<T: Shown> is Shown {
 pub fn Finding.is_preference(self) -> Bool { @statement is :better(_, _) }
 
 // A smaller margin is weaker, and at equal margins, a tie is weaker than a preference.
-internal fn Finding.strength(self) -> Int { 2 * @margin + Int(@is_preference()) }
+pub spec fn Finding.is_weaker_than(self, other: Finding<T>) -> Bool {
+  @margin < other.margin
+    or (@margin == other.margin and @statement is :tied(_, _) and other.statement is :better(_, _))
+}
+
+// A key that's lower for a weaker finding.
+internal fn Finding.strength(self) -> (Int, Bool) { (@margin, @is_preference()) }
 
 // Returns the finding as each step that it can be in a circle, since a tie leads both ways.
 internal fn Finding.steps<T: Copy>(self) -> List<Finding<T>> {
   :tied(left, right) = @statement else return [self]
   [self, Finding { statement: :tied(right, left), margin: @margin }]
+}
+
+pub spec fn is_strongest_first<T: Key + Copy>(findings: [Finding<T>]) -> Bool {
+  every i in 0..findings.size {
+    every j in 0..i { not findings[j].is_weaker_than(findings[i]) }
+  }
+}
+
+// Whether this is one of the findings, counting a tie either way round.
+pub spec fn is_listed<T: Key + Copy>(finding: Finding<T>, findings: [Finding<T>]) -> Bool {
+  findings.has(finding)
+    or (finding.statement is :tied(left, right)
+      and findings.has(Finding { statement: :tied(right, left), margin: finding.margin }))
 }

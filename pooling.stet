@@ -27,14 +27,44 @@ pub type Pool<T: Key + Copy + Owned> {
   // The same, less the preferences that were set aside. A tie's circle is made of these.
   standing: List<Finding<T>>,
 }
+  claim @tallies.are_summed_up_by(@findings) and is_strongest_first(@findings)
+
+// Whether the pool has just the items of these votes, and its tallies add up their weights.
+pub spec fn Pool.counts(self, votes: [Vote<T>]) -> Bool {
+  (every item: T {
+    @ranking.has(item) == any vote in votes { vote.ranking.has(item) }
+  })
+    and every a: T, b: T {
+      (@tally(a, b) is not none) == (a != b and @ranking.has(a) and @ranking.has(b))
+        and if @tally(a, b) is some(weights) { adds_up(weights, votes, a, b) }
+    }
+}
+
+pub spec fn adds_up<T: Key + Copy + Owned>(weights: Tally, votes: [Vote<T>], a: T, b: T) -> Bool {
+  weights.better == votes.sum(vote => if vote.ranking.prefers(a, b) { vote.weight } else { 0 })
+    and weights.worse == votes.sum(vote => if vote.ranking.prefers(b, a) { vote.weight } else { 0 })
+    and weights.tied == votes.sum(vote => if vote.ranking.ties(a, b) { vote.weight } else { 0 })
+}
 
 // Pools rankings that all have the weight 1.
 pub fn Pool.of(rankings: [Ranking<T>]) -> Pool<T> {
+  claim result.counts(rankings.map(ranking => Vote { ranking, weight: 1 }))
+
   pooled(rankings.map(ranking => Vote { ranking }))
 }
 
 // Pools rankings by their weights, each of which has to be from 1 to a billion.
 pub fn Pool.of_weighted(votes: [Vote<T>]) -> Pool<T> fails InvalidWeight {
+  claim fails == any vote in votes { vote.weight < 1 or vote.weight > 1_000_000_000 }
+  claim if fails InvalidWeight { position, weight } {
+    position < votes.size
+      and weight == votes[position].weight
+      and (weight < 1 or weight > 1_000_000_000)
+      and every vote in votes[..position] { 1 <= vote.weight <= 1_000_000_000 }
+  }
+
+  claim if succeeds { result.counts(votes) }
+
   if votes.find_where(vote => not (1 <= vote.weight <= max_weight)) is some(position) {
     fail InvalidWeight { position, weight: votes[position].weight }
   }
@@ -43,11 +73,9 @@ pub fn Pool.of_weighted(votes: [Vote<T>]) -> Pool<T> fails InvalidWeight {
 }
 
 fn pooled<T: Key + Copy + Owned>(votes: [Vote<T>]) -> Pool<T> {
-  var tallies = Tallies<T>.new(votes.flat_map(vote => vote.ranking.items()))
-  for vote in votes {
-    tallies.add(vote.ranking.groups, vote.ranking.order, vote.weight)
-  }
+  claim result.counts(votes)
 
+  tallies = tallies_of(votes)
   findings = tallies.findings()
   standing = set_aside(:preferences, findings, tallies.items)
   remaining = set_aside(:ties, standing, tallies.items).map(each => each.statement)
@@ -58,6 +86,29 @@ fn pooled<T: Key + Copy + Owned>(votes: [Vote<T>]) -> Pool<T> {
   }
 
   Pool { ranking: Ranking { groups, order }, tallies, findings, standing }
+}
+
+fn tallies_of<T: Key + Copy + Owned>(votes: [Vote<T>]) -> Tallies<T> {
+  claim every item: T {
+    result.items.has(item) == any vote in votes { vote.ranking.has(item) }
+  }
+
+  claim every a: T, b: T {
+    if result.get(a, b) is some(weights) { adds_up(weights, votes, a, b) }
+  }
+
+  var tallies = Tallies<T>.new(votes.flat_map(vote => vote.ranking.items()))
+  spec items = tallies.items
+  for at, vote in votes {
+    invariant identical(tallies.items, items)
+    invariant every a: T, b: T {
+      if tallies.get(a, b) is some(weights) { adds_up(weights, votes[..at], a, b) }
+    }
+
+    tallies.add(vote.ranking.groups, vote.ranking.order, vote.weight)
+  }
+
+  tallies
 }
 
 // Returns the weights of the rankings that prefer a, that prefer b and that tie them, or none

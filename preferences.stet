@@ -11,7 +11,7 @@ import ./chains {
 import ./circles { circle_through, set_aside }
 import ./conflict
 import ./differences { count_differences, differences, differs }
-import ./finding
+import ./finding { is_strongest_first }
 import ./inference
 import ./numbering { Numbered, fills_groups, has_member, number_in_order }
 import ./order { Order, Pair, compare_pairs, has_every_depth, no_group }

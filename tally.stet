@@ -1,11 +1,18 @@
 // Adds up the weight that's behind each view of each pair of items.
 
-import ./finding { Finding }
+import ./finding { Finding, is_listed, is_strongest_first }
 import ./order { Order }
 import ./verdict { Verdict }
 
 // The weights of the rankings that hold one item to be better than another, worse, and tied.
 pub data Tally { better: Int = 0, worse: Int = 0, tied: Int = 0 }
+
+// Whether this is the earlier tally with one more ranking, which has this verdict if any.
+pub spec fn Tally.is_after(self, earlier: Tally, verdict: Verdict?, weight: Int) -> Bool {
+  @better == earlier.better + (if verdict == :better { weight } else { 0 })
+    and @worse == earlier.worse + (if verdict == :worse { weight } else { 0 })
+    and @tied == earlier.tied + (if verdict == :tied { weight } else { 0 })
+}
 
 fn Tally.add(edit self, verdict: Verdict, weight: Int) {
   match verdict {
@@ -37,8 +44,16 @@ fn Tally.finding<T: Copy>(self, a: T, b: T) -> Finding<T>? {
 type Counts = Map<(Size, Size), Tally>
 
 pub type Tallies<T: Key + Copy + Owned> { pub readonly items: Set<T>, counts: Counts }
+  claim every pair, _ in @counts { pair.0 < pair.1 < @items.size }
 
-pub fn Tallies.new(items: [T]) -> Tallies<T> { Tallies { items: Set.of(items), counts: Map() } }
+pub fn Tallies.new(items: [T]) -> Tallies<T> {
+  claim every item: T { result.items.has(item) == items.has(item) }
+  claim every a: T, b: T {
+    if result.get(a, b) is some(tally) { tally == Tally {} }
+  }
+
+  Tallies { items: Set.of(items), counts: Map() }
+}
 
 // Returns none unless a and b are two different items.
 pub fn Tallies.get(self, a: T, b: T) -> Tally? {
@@ -55,33 +70,118 @@ fn tally_at(counts: Counts, first: Size, second: Size) -> Tally {
   counts.get((first, second)) else Tally {}
 }
 
+// Whether this is the finding of its two items. A tie is one either way round.
+pub spec fn Tallies.finds(self, finding: Finding<T>) -> Bool {
+  @get(finding.statement.left(), finding.statement.right()) is some(tally)
+    and finding.margin > 0
+    and match finding.statement {
+      :better(_, _) => finding.margin == tally.better - tally.worse
+      :tied(_, _) => tally.better == tally.worse and finding.margin == tally.tied - tally.better
+    }
+}
+
+// Whether the list has every finding and nothing else, with each tie at least one way round.
+pub spec fn Tallies.are_summed_up_by(self, findings: [Finding<T>]) -> Bool {
+  (every finding in findings { @finds(finding) }) and every finding: Finding<T> {
+    if @finds(finding) { is_listed(finding, findings) }
+  }
+}
+
 // Returns the finding of each pair that has one, strongest first.
 pub fn Tallies.findings(self) -> List<Finding<T>> {
+  claim @are_summed_up_by(result) and is_strongest_first(result)
+
   var findings = List<Finding<T>>()
   for (first, second), tally in @counts {
+    invariant every finding in findings { @finds(finding) }
+    invariant every pair, done in @counts {
+      if not _rest.has(pair)
+          and done.finding(@items.key_at(pair.0), @items.key_at(pair.1)) is some(finding) {
+        findings.has(finding)
+      }
+    }
+
     if tally.finding(@items.key_at(first), @items.key_at(second)) is some(finding) {
       findings.push(finding)
     }
   }
 
-  findings.sort_by_int(finding => -finding.strength())
+  findings.sort_with((a, b) => a.strength() > b.strength())
   findings
 }
 
 // Counts the verdicts of the ranking that has these groups and this order.
 pub fn Tallies.add(edit self, groups: Map<T, Size>, order: Order, weight: Int) {
+  claim identical(@items, old @items)
+  claim every a: T, b: T {
+    if (old self).get(a, b) is some(earlier) {
+      @get(a, b) is some(tally) and tally.is_after(earlier, verdict_of(groups, order, a, b), weight)
+    }
+  }
+
   // Each item is looked up once, and not for every pair that it's in.
   var groups_at = Map<Size, Size>()
   for item, group in groups {
+    invariant every at, _ in groups_at { at < @items.size }
+    invariant every key: T {
+      if @items.position(key) is some(at) {
+        groups_at.get(at) == if _rest.has(key) { none } else { groups.get(key) }
+      }
+    }
+
     groups_at[@items.position(item) else panic("the tallies were made for every item")] = group
   }
 
   count_pairs(edit @counts, groups_at, order, weight)
 }
 
+pub spec fn verdict_of<T: Key>(groups: Map<T, Size>, order: Order, a: T, b: T) -> Verdict? {
+  order.compare(try groups.get(a), try groups.get(b))
+}
+
 fn count_pairs(edit counts: Counts, groups_at: Map<Size, Size>, order: Order, weight: Int) {
+  claim every pair, _ in counts {
+    (old counts).has(pair) or (pair.0 < pair.1 and groups_at.has(pair.1))
+  }
+
+  claim every a: Size, b: Size {
+    if a < b {
+      tally_at(counts, a, b)
+        .is_after(tally_at(old counts, a, b), verdict_of(groups_at, order, a, b), weight)
+    }
+  }
+
   for first, first_group in groups_at {
+    invariant every pair, _ in counts {
+      (old counts).has(pair) or (pair.0 < pair.1 and groups_at.has(pair.1))
+    }
+
+    invariant every a: Size, b: Size {
+      tally_at(counts, a, b).is_after(
+        tally_at(old counts, a, b),
+        if a < b and not _rest.has(a) { verdict_of(groups_at, order, a, b) } else { none },
+        weight,
+      )
+    }
+
+    spec before = counts
     for second, second_group in groups_at {
+      invariant every pair, _ in counts {
+        before.has(pair) or (pair.0 < pair.1 and groups_at.has(pair.1))
+      }
+
+      invariant every a: Size, b: Size {
+        tally_at(counts, a, b).is_after(
+          tally_at(before, a, b),
+          if a == first and a < b and not _rest.has(b) {
+            verdict_of(groups_at, order, a, b)
+          } else {
+            none
+          },
+          weight,
+        )
+      }
+
       if first >= second { continue }
       verdict = order.compare(first_group, second_group)
       if verdict != :incomparable {
