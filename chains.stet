@@ -42,6 +42,25 @@ pub spec fn implies<T: Key + Copy>(statements: [Statement<T>], a: T, b: T) -> Bo
   any chain: Chain<T> { chain.links(statements, a, b) }
 }
 
+// Whether a chain leads from `from` to `to`, and has a strict preference in it.
+pub spec fn implies_strictly<T: Key + Copy>(statements: [Statement<T>], from: T, to: T) -> Bool {
+  any said in statements {
+    said is :better(high, low) and implies(statements, from, high) and implies(statements, low, to)
+  }
+}
+
+// Whether some circle of the statements has this one as a step. It may pass an item twice.
+pub spec fn is_step_of_circle<T: Key + Copy>(
+  said: Statement<T>,
+  statements: [Statement<T>],
+) -> Bool {
+  opaque
+
+  any chain: Chain<T> {
+    is_circle_of(chain.steps, statements) and chain.steps.has(said)
+  }
+}
+
 pub spec fn mentions<T: Key + Copy>(statements: [Statement<T>], item: T) -> Bool {
   any said in statements { said.left() == item or said.right() == item }
 }

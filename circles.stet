@@ -1,14 +1,48 @@
 // Sets aside the findings that are the weakest step of a circle, and finds such a circle.
 
+part proofs/circles
+
 import graph { Network }
-import ./finding { Finding }
+import ./chains { is_step_of_circle, on_circle_with_more, was_said }
+import ./finding { Finding, is_strongest_first }
 import ./reach { Reach }
+import ./statement { Statement }
 
 // Preferences are set aside first, since a tie's circle can't use one that was.
 pub type Kind = preferences | ties
 
 fn Kind.covers<T>(self, finding: Finding<T>) -> Bool {
   finding.is_preference() == (self == :preferences)
+}
+
+// The statements of the findings that are no weaker than this one.
+pub spec fn no_weaker_than<T: Key + Copy>(
+  weakest: Finding<T>,
+  findings: [Finding<T>],
+) -> [Statement<T>] {
+  findings.filter(each => not each.is_weaker_than(weakest)).map(each => each.statement)
+}
+
+// Whether it's a step of a circle of the findings in which no step is weaker.
+pub spec fn is_weakest_of_circle<T: Key + Copy>(
+  finding: Finding<T>,
+  findings: [Finding<T>],
+) -> Bool {
+  is_step_of_circle(finding.statement, no_weaker_than(finding, findings))
+}
+
+// The findings, less the preferences that are set aside.
+pub spec fn standing_among<T: Key + Copy>(findings: [Finding<T>]) -> [Finding<T>] {
+  findings.filter(
+    each => not (each.statement is :better(_, _) and is_weakest_of_circle(each, findings))
+  )
+}
+
+// The findings, less the ties that a circle of them sets aside.
+pub spec fn without_weak_ties<T: Key + Copy>(findings: [Finding<T>]) -> [Finding<T>] {
+  findings.filter(
+    each => not (each.statement is :tied(_, _) and is_weakest_of_circle(each, findings))
+  )
 }
 
 // Returns the findings, less those of this kind that are a step of a circle of them with no weaker
@@ -18,16 +52,38 @@ pub fn set_aside<T: Key + Copy + Owned>(
   findings: [Finding<T>],
   items: Set<T>,
 ) -> List<Finding<T>> {
-  claim every finding in result { findings.has(finding) }
+  spec is_sorted = is_strongest_first(findings)
+
+  claim if is_sorted {
+    result
+      == if kind == :preferences { standing_among(findings) } else { without_weak_ties(findings) }
+  }
 
   var reach = Reach.new(items), added = 0, kept = List<Finding<T>>()
-  for finding in findings {
+  for at, finding in findings {
+    invariant added <= findings.size
+      and reach.added == findings[..added].map(each => each.statement)
+    invariant if is_sorted and added > 0 and at < findings.size {
+      not findings[added - 1].is_weaker_than(findings[at])
+    }
+
+    invariant if is_sorted {
+      kept == findings[..at].filter(
+        each => not (kind.covers(each) and is_weakest_of_circle(each, findings))
+      )
+    }
+
     if kind.covers(finding) {
       while added < findings.size and findings[added].strength() >= finding.strength() {
+        invariant added <= findings.size
+          and reach.added == findings[..added].map(each => each.statement)
+        invariant if is_sorted and added > 0 { not findings[added - 1].is_weaker_than(finding) }
+
         reach.add(findings[added].statement)
         added += 1
       }
 
+      proof if is_sorted { no_weaker_come_first(findings, at, added) }
       if reach.is_on_circle(finding.statement) { continue }
     }
 

@@ -28,6 +28,14 @@ pub type Pool<T: Key + Copy + Owned> {
   standing: List<Finding<T>>,
 }
   claim @tallies.are_summed_up_by(@findings) and is_strongest_first(@findings)
+  claim @standing == standing_among(@findings)
+  claim @ranking.holds_all(remaining_among(@findings))
+    and @ranking.follows_from(remaining_among(@findings))
+
+// The statements of the findings that aren't set aside.
+pub spec fn remaining_among<T: Key + Copy>(findings: [Finding<T>]) -> [Statement<T>] {
+  without_weak_ties(standing_among(findings)).map(each => each.statement)
+}
 
 // Whether the pool has just the items of these votes, and its tallies add up their weights.
 pub spec fn Pool.counts(self, votes: [Vote<T>]) -> Bool {
@@ -85,6 +93,12 @@ fn pooled<T: Key + Copy + Owned>(votes: [Vote<T>]) -> Pool<T> {
     panic("every circle has lost its weakest step")
   }
 
+  // No finding brings in an item.
+  prove every said in remaining {
+    tallies.items.has(said.left()) and tallies.items.has(said.right())
+  }
+
+  prove every item: T { groups.has(item) == tallies.items.has(item) }
   Pool { ranking: Ranking { groups, order }, tallies, findings, standing }
 }
 

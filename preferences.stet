@@ -8,7 +8,7 @@ import ./chains {
   by_induction, implies, implies_by_way_of, implies_itself, implies_what_was_said, is_circle,
   is_circle_of, mentions, was_said,
 }
-import ./circles { circle_through, set_aside }
+import ./circles { circle_through, set_aside, standing_among, without_weak_ties }
 import ./conflict
 import ./differences { count_differences, differences, differs }
 import ./finding { is_strongest_first }

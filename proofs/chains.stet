@@ -88,3 +88,204 @@ proof fn along_chain<T: Key + Copy>(
 
   if at > 0 { along_chain(chain, statements, a, b, test, at - 1) }
 }
+
+// What follows from some statements follows from more.
+pub proof fn implies_with_more<T: Key + Copy>(
+  fewer: [Statement<T>],
+  more: [Statement<T>],
+  a: T,
+  b: T,
+) {
+  require every said in fewer { was_said(said, more) }
+
+  claim if implies(fewer, a, b) { implies(more, a, b) }
+
+  unfold implies(fewer, a, b)
+  prove every chain: Chain<T> {
+    if chain.links(fewer, a, b) { implies(more, a, b) }
+  } by {
+    implied_by(chain, more, a, b)
+  }
+}
+
+// Whether the statements lead from a to b, with or without crossing `said` once.
+pub spec fn implies_across<T: Key + Copy>(
+  statements: [Statement<T>],
+  said: Statement<T>,
+  a: T,
+  b: T,
+) -> Bool {
+  implies(statements, a, b)
+    or (implies(statements, a, said.left()) and implies(statements, said.right(), b))
+    or (said is :tied(left, right)
+      and implies(statements, a, right)
+      and implies(statements, left, b))
+}
+
+pub proof fn implies_is_transitive<T: Key + Copy>(statements: [Statement<T>]) {
+  claim every a: T { implies(statements, a, a) }
+  claim every a: T, b: T, c: T {
+    if implies(statements, a, b) and implies(statements, b, c) { implies(statements, a, c) }
+  }
+
+  claim every said in statements {
+    implies(statements, said.left(), said.right())
+      and if said is :tied(left, right) { implies(statements, right, left) }
+  }
+
+  prove every a: T { implies(statements, a, a) } by { implies_itself(statements, a) }
+  prove every a: T, b: T, c: T {
+    if implies(statements, a, b) and implies(statements, b, c) { implies(statements, a, c) }
+  } by {
+    implies_by_way_of(statements, a, b, c)
+  }
+
+  prove every said in statements {
+    implies(statements, said.left(), said.right())
+      and if said is :tied(left, right) { implies(statements, right, left) }
+  } by {
+    implies_what_was_said(statements, said)
+  }
+}
+
+// No chain needs to cross a new statement twice.
+pub proof fn implies_with_one_more<T: Key + Copy>(
+  statements: [Statement<T>],
+  said: Statement<T>,
+  a: T,
+  b: T,
+) {
+  spec more = statements + [said]
+
+  claim implies(more, a, b) == implies_across(statements, said, a, b)
+
+  if implies(more, a, b) {
+    implies_is_transitive(statements)
+    by_induction(more, a, b, item => implies_across(statements, said, a, item))
+  } else {
+    prove every x: T, y: T {
+      if implies(statements, x, y) { implies(more, x, y) }
+    } by {
+      implies_with_more(statements, more, x, y)
+    }
+
+    implies_what_was_said(more, said)
+    implies_is_transitive(more)
+  }
+}
+
+// A chain of ties would lead both ways.
+pub proof fn one_way_is_strict<T: Key + Copy>(statements: [Statement<T>], a: T, b: T) {
+  require implies(statements, a, b)
+
+  claim implies(statements, b, a) or implies_strictly(statements, a, b)
+
+  implies_is_transitive(statements)
+  by_induction(
+    statements,
+    a,
+    b,
+    item => implies(statements, a, item)
+      and (implies(statements, item, a) or implies_strictly(statements, a, item)),
+  )
+}
+
+pub proof fn on_circle_if_it_leads_back<T: Key + Copy>(
+  said: Statement<T>,
+  statements: [Statement<T>],
+) {
+  require was_said(said, statements)
+
+  claim is_step_of_circle(said, statements)
+    == implies_strictly(statements, said.right(), said.left())
+
+  unfold is_step_of_circle(said, statements)
+  prove every chain: Chain<T> {
+    if is_circle_of(chain.steps, statements) and chain.steps.has(said) {
+      implies_strictly(statements, said.right(), said.left())
+    }
+  } by {
+    if chain.steps.find(said) is some(at) { circle_leads_back(chain, statements, at) }
+  }
+
+  prove every strict in statements {
+    if strict is :better(high, low)
+        and implies(statements, said.right(), high)
+        and implies(statements, low, said.left()) {
+      is_step_of_circle(said, statements)
+    }
+  } by {
+    chains_make_circle(said, strict, statements)
+  }
+}
+
+proof fn circle_leads_back<T: Key + Copy>(chain: Chain<T>, statements: [Statement<T>], at: Int) {
+  require is_circle_of(chain.steps, statements), 0 <= at < chain.steps.size
+
+  spec steps = chain.steps
+
+  claim implies_strictly(statements, steps[at].right(), steps[at].left())
+
+  implied_by(Chain<T> { steps: steps[at + 1..] }, statements, steps[at].right(), steps[0].left())
+  if at > 0 {
+    implied_by(Chain<T> { steps: steps[1..at] }, statements, steps[0].right(), steps[at].left())
+  }
+
+  prove statements.has(steps[0])
+}
+
+proof fn chains_make_circle<T: Key + Copy>(
+  said: Statement<T>,
+  strict: Statement<T>,
+  statements: [Statement<T>],
+) {
+  require was_said(said, statements), statements.has(strict), strict is :better(_, _)
+  require implies(statements, strict.right(), said.left()),
+    implies(statements, said.right(), strict.left())
+
+  claim is_step_of_circle(said, statements)
+
+  unfold implies(statements, strict.right(), said.left())
+  unfold implies(statements, said.right(), strict.left())
+  prove every there: Chain<T>, back: Chain<T> {
+    if there.links(statements, strict.right(), said.left())
+        and back.links(statements, said.right(), strict.left()) {
+      is_step_of_circle(said, statements)
+    }
+  } by {
+    first = Chain<T> { steps: [strict] + there.steps }
+    second = Chain<T> { steps: [said] + back.steps }
+    prove first.links(statements, strict.left(), said.left())
+    prove second.links(statements, said.left(), strict.left())
+    prove (first.steps + second.steps)[first.steps.size] == said
+    shown_by_circle(Chain<T> { steps: first.steps + second.steps }, said, statements)
+  }
+}
+
+proof fn shown_by_circle<T: Key + Copy>(
+  chain: Chain<T>,
+  said: Statement<T>,
+  statements: [Statement<T>],
+) {
+  require is_circle_of(chain.steps, statements), chain.steps.has(said)
+
+  claim is_step_of_circle(said, statements)
+}
+
+// A circle of some statements is a circle of more.
+pub proof fn on_circle_with_more<T: Key + Copy>(
+  said: Statement<T>,
+  fewer: [Statement<T>],
+  more: [Statement<T>],
+) {
+  require every each in fewer { was_said(each, more) }
+
+  claim if is_step_of_circle(said, fewer) { is_step_of_circle(said, more) }
+
+  unfold is_step_of_circle(said, fewer)
+  prove every chain: Chain<T> {
+    if is_circle_of(chain.steps, fewer) and chain.steps.has(said) { is_step_of_circle(said, more) }
+  } by {
+    shown_by_circle(chain, said, more)
+  }
+}
