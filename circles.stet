@@ -3,8 +3,8 @@
 part proofs/circles
 
 import graph { Network }
-import ./chains { is_step_of_circle, on_circle_with_more, was_said }
-import ./finding { Finding, is_strongest_first }
+import ./chains { is_circle, is_step_of_circle, on_circle_with_more, was_said }
+import ./finding { Finding, is_listed, is_strongest_first }
 import ./reach { Reach }
 import ./statement { Statement }
 
@@ -103,6 +103,19 @@ Circle<T: Shown> is Shown {
   }
 }
 
+// Whether this is a real circle of the findings, with `weakest` as a step and no weaker one.
+pub spec fn Circle.sets_aside<T: Key + Copy>(
+  self,
+  weakest: Finding<T>,
+  findings: [Finding<T>],
+) -> Bool {
+  is_circle(@steps.map(step => step.statement))
+    and is_listed(weakest, @steps)
+    and every step in @steps {
+      is_listed(step, findings) and not step.is_weaker_than(weakest)
+    }
+}
+
 // Returns a shortest circle of the findings that has `weakest` as a step, and no weaker one. It
 // panics if there's none.
 pub fn circle_through<T: Key + Copy + Owned>(
@@ -110,9 +123,15 @@ pub fn circle_through<T: Key + Copy + Owned>(
   findings: [Finding<T>],
   items: Set<T>,
 ) -> Circle<T> {
+  claim if findings.has(weakest) { result.sets_aside(weakest, findings) }
+
   usable = findings
     .filter(finding => finding.strength() >= weakest.strength())
     .flat_map(finding => finding.steps())
+
+  prove every step in usable {
+    is_listed(step, findings) and not step.is_weaker_than(weakest)
+  }
 
   // A tie is tried both ways, since going round the wrong way could pass it three times.
   ways_round = weakest.steps().map(first => shortest_way_round(first, usable, items))
@@ -127,6 +146,9 @@ fn shortest_way_round<T: Key + Copy + Owned>(
   usable: [Finding<T>],
   items: Set<T>,
 ) -> List<Finding<T>> {
+  claim result.size > 0 and result[0] == first and goes_round(result)
+  claim every step in result { step == first or usable.has(step) }
+
   // Each item has a node for before any preference has been passed, and one for after. So each
   // step has two edges.
   var edges = List<(Int, Int)>()
@@ -146,7 +168,17 @@ fn shortest_way_round<T: Key + Copy + Owned>(
     panic("a finding that was set aside is on a circle")
   }
 
-  [first] + way_back.edges.map(edge => usable[edge / 2])
+  // The graph library's path isn't proved, so it's checked here.
+  steps = [first] + way_back.edges.map(edge => usable[edge / 2])
+  if not goes_round(steps) { panic("a path's edges join up") }
+  steps
+}
+
+// Whether each step leads to the next, and the last to the first.
+fn goes_round<T: Key + Copy>(steps: [Finding<T>]) -> Bool {
+  every at, step in steps {
+    step.statement.right() == steps[if at + 1 == steps.size { 0 } else { at + 1 }].statement.left()
+  }
 }
 
 // Returns the first of the item's two nodes.

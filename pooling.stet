@@ -129,14 +129,44 @@ fn tallies_of<T: Key + Copy + Owned>(votes: [Vote<T>]) -> Tallies<T> {
 // unless a and b are two different items of the pool.
 pub fn Pool.tally(self, a: T, b: T) -> Tally? { @tallies.get(a, b) }
 
+// The finding of each pair that has one, with each tie one way round.
+pub spec fn Pool.all_findings(self) -> [Finding<T>] { @findings }
+
 // Returns the findings that the pool's ranking doesn't hold, strongest first.
 pub fn Pool.overruled(self) -> List<Finding<T>> {
+  claim every each: Finding<T> {
+    result.has(each) == (@all_findings().has(each) and not @ranking.holds(each.statement))
+  }
+
+  claim is_strongest_first(result)
+  claim every each in result { is_weakest_of_circle(each, @all_findings()) }
+
+  prove every each in @findings {
+    @ranking.holds(each.statement) or is_weakest_of_circle(each, @findings)
+  } by {
+    held_unless_weakest(self, each)
+  }
+
   @findings.filter(each => not @ranking.holds(each.statement))
 }
 
 // Returns a shortest circle that set a finding aside, or none unless this is the statement of an
 // overruled finding. A tie can be given either way round.
 pub fn Pool.circle_for(self, said: Statement<T>) -> Circle<T>? {
+  claim (result is not none) == any each in @all_findings() {
+    was_said(said, [each.statement]) and not @ranking.holds(each.statement)
+  }
+
+  claim if result is some(circle) {
+    any weakest in @all_findings() {
+      was_said(said, [weakest.statement])
+        and circle.sets_aside(
+          weakest,
+          if said is :better(_, _) { @all_findings() } else { standing_among(@all_findings()) },
+        )
+    }
+  }
+
   if @ranking.holds(said) { return none }
   asked = Set.of([said])
   weakest = try @findings.first_where(each => each.statement.is_among(asked))

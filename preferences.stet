@@ -2,13 +2,16 @@
 
 pub module
 
-part pooling, proofs/distance, proofs/preferences
+part pooling, proofs/distance, proofs/pooling, proofs/preferences
 
 import ./chains {
   by_induction, implies, implies_by_way_of, implies_itself, implies_what_was_said, is_circle,
-  is_circle_of, mentions, was_said,
+  is_circle_of, mentions, on_circle_with_more, was_said,
 }
-import ./circles { circle_through, set_aside, standing_among, without_weak_ties }
+import ./circles {
+  circle_through, is_weakest_of_circle, no_weaker_than, set_aside, standing_among,
+  without_weak_ties,
+}
 import ./conflict
 import ./differences { count_differences, differences, differs }
 import ./finding { is_strongest_first }
