@@ -6,7 +6,8 @@ part pooling, proofs/distance, proofs/pooling, proofs/preferences
 
 import ./chains {
   by_induction, implies, implies_by_way_of, implies_itself, implies_what_was_said, is_circle,
-  is_circle_of, mentions, on_circle_with_more, was_said,
+  is_circle_of, mentions, on_circle_with_more, on_circle_if_it_leads_back, implies_strictly,
+  implies_with_more, was_said,
 }
 import ./circles {
   circle_through, is_weakest_of_circle, no_weaker_than, set_aside, standing_among,
@@ -14,7 +15,7 @@ import ./circles {
 }
 import ./conflict
 import ./differences { count_differences, differences, differs }
-import ./finding { is_strongest_first }
+import ./finding { is_listed, is_strongest_first }
 import ./inference
 import ./numbering { Numbered, fills_groups, has_member, number_in_order }
 import ./order { Order, Pair, compare_pairs, has_every_depth, no_group }

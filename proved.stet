@@ -1,7 +1,10 @@
 // Laws that hold of every ranking, however it was made. This file is only here for its proofs.
 
 import ./chains { is_circle }
-import ./preferences { Ranking, Statement, includes_what_follows }
+import ./preferences {
+  Pool, Ranking, Statement, Vote, includes_what_follows, reconciled_are_held, remaining_are_found,
+  unanimous_is_held,
+}
 
 pub proof fn is_transitive(ranking: Ranking<Int>, a: Int, b: Int, c: Int) {
   require ranking.is_at_least(a, b), ranking.is_at_least(b, c)
@@ -120,6 +123,37 @@ pub proof fn full_tiebreakers_regroup(
     first.break_ties(second).break_ties(third).compare(a, b)
       == first.break_ties(second.break_ties(third)).compare(a, b)
   }
+}
+
+// A pool's result holds nothing that doesn't follow from its findings.
+pub proof fn pools_make_nothing_up(pool: Pool<Int>) {
+  claim pool.ranking.follows_from(pool.all_findings().map(each => each.statement))
+
+  remaining_are_found(pool)
+}
+
+// In the next laws, `counts` is what `Pool.of` and `Pool.of_weighted` claim of their result.
+
+// What all of the rankings hold is never lost.
+pub proof fn pools_keep_what_all_hold(pool: Pool<Int>, votes: [Vote<Int>], said: Statement<Int>) {
+  require pool.counts(votes), every vote in votes { vote.weight >= 1 }
+  require votes.size > 0, every vote in votes { vote.ranking.holds(said) }
+
+  claim pool.ranking.holds(said)
+
+  unanimous_is_held(pool, votes, said)
+}
+
+// Rankings that could be reconciled, as they are in `wider`, pool to the least ranking that
+// includes them all. That's what `merge` claims to give.
+pub proof fn pools_equal_merges(pool: Pool<Int>, votes: [Vote<Int>], wider: Ranking<Int>) {
+  require pool.counts(votes), every vote in votes { vote.weight >= 1 }
+  require every vote in votes { wider.includes(vote.ranking) }
+
+  claim every vote in votes { pool.ranking.includes(vote.ranking) }
+  claim wider.includes(pool.ranking)
+
+  reconciled_are_held(pool, votes, wider)
 }
 
 // A function that takes a closure is only proved for the closures that it's given. This one can
