@@ -3,7 +3,9 @@
 part proofs/circles
 
 import graph { Network }
-import ./chains { is_circle, is_step_of_circle, on_circle_with_more, was_said }
+import ./chains {
+  on_circle_either_way, is_circle, is_step_of_circle, on_circle_with_more, was_said,
+}
 import ./finding { Finding, is_listed, is_strongest_first }
 import ./reach { Reach }
 import ./statement { Statement }

@@ -10,8 +10,8 @@ import ./chains {
   implies_with_more, was_said,
 }
 import ./circles {
-  circle_through, is_weakest_of_circle, no_weaker_than, set_aside, standing_among,
-  without_weak_ties,
+  circle_through, is_weakest_of_circle, no_weaker_than, same_are_set_aside, set_aside,
+  standing_among, without_weak_ties,
 }
 import ./conflict
 import ./differences { count_differences, differences, differs }

@@ -3,7 +3,7 @@
 import ./chains { is_circle }
 import ./preferences {
   Pool, Ranking, Statement, Vote, includes_what_follows, reconciled_are_held, remaining_are_found,
-  unanimous_is_held,
+  reordered_is_included, unanimous_is_held,
 }
 
 pub proof fn is_transitive(ranking: Ranking<Int>, a: Int, b: Int, c: Int) {
@@ -154,6 +154,21 @@ pub proof fn pools_equal_merges(pool: Pool<Int>, votes: [Vote<Int>], wider: Rank
   claim wider.includes(pool.ranking)
 
   reconciled_are_held(pool, votes, wider)
+}
+
+// The order of the rankings never changes a verdict.
+pub proof fn pools_ignore_order(
+  pool: Pool<Int>,
+  votes: [Vote<Int>],
+  other: Pool<Int>,
+  reordered: [Vote<Int>],
+) {
+  require pool.counts(votes), other.counts(reordered), is_permutation(votes, reordered)
+
+  claim every a: Int, b: Int { pool.ranking.compare(a, b) == other.ranking.compare(a, b) }
+
+  reordered_is_included(pool, votes, other, reordered)
+  reordered_is_included(other, reordered, pool, votes)
 }
 
 // A function that takes a closure is only proved for the closures that it's given. This one can

@@ -289,3 +289,14 @@ pub proof fn on_circle_with_more<T: Key + Copy>(
     shown_by_circle(chain, said, more)
   }
 }
+
+// A tie is on a circle one way round if it is the other way, since a circle can pass it twice.
+pub proof fn on_circle_either_way<T: Key + Copy>(a: T, b: T, statements: [Statement<T>]) {
+  require was_said(:tied(a, b), statements)
+
+  claim is_step_of_circle(:tied(a, b), statements) == is_step_of_circle(:tied(b, a), statements)
+
+  on_circle_if_it_leads_back(:tied(a, b), statements)
+  on_circle_if_it_leads_back(:tied(b, a), statements)
+  implies_is_transitive(statements)
+}

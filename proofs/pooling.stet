@@ -218,3 +218,55 @@ proof fn includes_by_statements<T: Key + Copy + Owned>(wider: Ranking<T>, rankin
     if ranking.holds(:tied(a, b)) { wider.holds(:tied(a, b)) }
   }
 }
+
+proof fn same_tallies<T: Key + Copy + Owned>(
+  pool: Pool<T>,
+  votes: [Vote<T>],
+  other: Pool<T>,
+  reordered: [Vote<T>],
+) {
+  require pool.counts(votes), other.counts(reordered), is_permutation(votes, reordered)
+
+  claim every item: T { pool.ranking.has(item) == other.ranking.has(item) }
+  claim every a: T, b: T { pool.tally(a, b) == other.tally(a, b) }
+
+  prove every item: T { pool.ranking.has(item) == other.ranking.has(item) }
+  prove every said: Statement<T> { support(votes, said) == support(reordered, said) } by {
+    permutation_sum(votes, reordered, vote => if vote.ranking.holds(said) {
+      vote.weight
+    } else {
+      0
+    })
+  }
+
+  prove every a: T, b: T { pool.tally(a, b) == other.tally(a, b) } by {
+    tally_is_support(pool, votes, a, b)
+    tally_is_support(other, reordered, a, b)
+  }
+}
+
+internal proof fn reordered_is_included<T: Key + Copy + Owned>(
+  pool: Pool<T>,
+  votes: [Vote<T>],
+  other: Pool<T>,
+  reordered: [Vote<T>],
+) {
+  require pool.counts(votes), other.counts(reordered), is_permutation(votes, reordered)
+
+  claim other.ranking.includes(pool.ranking)
+
+  same_tallies(pool, votes, other, reordered)
+  prove every found: Finding<T> { pool.tallies.finds(found) == other.tallies.finds(found) } by {
+    prove pool.tally(found.statement.left(), found.statement.right())
+      == other.tally(found.statement.left(), found.statement.right())
+  }
+
+  same_are_set_aside(pool.findings, other.findings)
+  same_are_set_aside(other.findings, pool.findings)
+  same_are_set_aside(pool.standing, other.standing)
+  prove every said in remaining_among(pool.findings) {
+    was_said(said, remaining_among(other.findings))
+  }
+
+  includes_what_follows(other.ranking, pool.ranking, remaining_among(pool.findings))
+}
