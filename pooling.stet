@@ -33,7 +33,7 @@ pub type Pool<T: Key + Copy + Owned> {
     and @ranking.follows_from(remaining_among(@findings))
 
 // The statements of the findings that aren't set aside.
-pub spec fn remaining_among<T: Key + Copy>(findings: [Finding<T>]) -> [Statement<T>] {
+spec fn remaining_among<T: Key + Copy>(findings: [Finding<T>]) -> [Statement<T>] {
   without_weak_ties(standing_among(findings)).map(each => each.statement)
 }
 
@@ -88,8 +88,10 @@ fn pooled<T: Key + Copy + Owned>(votes: [Vote<T>]) -> Pool<T> {
   standing = set_aside(:preferences, findings, tallies.items)
   remaining = set_aside(:ties, standing, tallies.items).map(each => each.statement)
 
-  // Nobody stated the findings, so a later refusal quotes the result by its fewest statements.
-  inference.Inferred { groups, order } = inference.infer(tallies.items.keys(), remaining) catch _ {
+  items = tallies.items.keys()
+  inference.Inferred { groups, order } = inference.infer(items, remaining) catch refusal {
+    // So this panic is never reached.
+    prove false by { no_circle_remains(findings, refusal.circle) }
     panic("every circle has lost its weakest step")
   }
 
@@ -99,6 +101,8 @@ fn pooled<T: Key + Copy + Owned>(votes: [Vote<T>]) -> Pool<T> {
   }
 
   prove every item: T { groups.has(item) == tallies.items.has(item) }
+
+  // Nobody stated the findings, so a later refusal quotes the result by its fewest statements.
   Pool { ranking: Ranking { groups, order }, tallies, findings, standing }
 }
 

@@ -5,13 +5,13 @@ pub module
 part pooling, proofs/distance, proofs/pooling, proofs/preferences
 
 import ./chains {
-  by_induction, implies, implies_by_way_of, implies_itself, implies_what_was_said, is_circle,
-  is_circle_of, mentions, on_circle_with_more, on_circle_if_it_leads_back, implies_strictly,
-  implies_with_more, was_said,
+  by_induction, implies, implies_by_way_of, implies_itself, implies_strictly, implies_what_was_said,
+  implies_with_more, is_circle, is_circle_of, mentions, on_circle_if_it_leads_back,
+  on_circle_with_more, was_said,
 }
 import ./circles {
-  circle_through, is_weakest_of_circle, no_weaker_than, same_are_set_aside, set_aside,
-  standing_among, without_weak_ties,
+  circle_through, is_weakest_of_circle, no_circle_remains, no_weaker_than, same_are_set_aside,
+  set_aside, standing_among, without_weak_ties,
 }
 import ./conflict
 import ./differences { count_differences, differences, differs }

@@ -262,7 +262,7 @@ proof fn chains_make_circle<T: Key + Copy>(
   }
 }
 
-proof fn shown_by_circle<T: Key + Copy>(
+pub proof fn shown_by_circle<T: Key + Copy>(
   chain: Chain<T>,
   said: Statement<T>,
   statements: [Statement<T>],

@@ -81,3 +81,86 @@ pub proof fn same_are_set_aside<T: Key + Copy>(ours: [Finding<T>], theirs: [Find
     same_circles(ours, theirs, finding)
   }
 }
+
+// A circle's weakest step would have been set aside.
+pub proof fn no_circle_remains<T: Key + Copy>(findings: [Finding<T>], circle: [Statement<T>]) {
+  spec standing = standing_among(findings)
+  spec remaining = without_weak_ties(standing)
+
+  require is_strongest_first(findings)
+
+  claim not is_circle_of(circle, remaining.map(each => each.statement))
+
+  if is_circle_of(circle, remaining.map(each => each.statement)) {
+    prove is_strongest_first(remaining)
+    last_is_weakest(remaining, circle, circle[0])
+    if remaining.get(last_on_circle(remaining, circle)) is some(weakest) {
+      prove every step in circle {
+        any each in remaining {
+          was_said(step, [each.statement]) and not each.is_weaker_than(weakest)
+        }
+      } by {
+        last_is_weakest(remaining, circle, step)
+      }
+
+      prove every each in remaining { standing.has(each) and findings.has(each) }
+      weakest_of_circle(weakest, circle, remaining, standing)
+      weakest_of_circle(weakest, circle, remaining, findings)
+    }
+  }
+}
+
+// Returns the position of the last finding that's a step of the circle, and so of its weakest.
+spec fn last_on_circle<T: Key + Copy>(findings: [Finding<T>], circle: [Statement<T>]) -> Int {
+  findings.find_last_where(each => was_said(each.statement, circle)) else -1
+}
+
+proof fn last_is_weakest<T: Key + Copy>(
+  findings: [Finding<T>],
+  circle: [Statement<T>],
+  step: Statement<T>,
+) {
+  require is_strongest_first(findings),
+    circle.has(step),
+    was_said(step, findings.map(each => each.statement))
+
+  spec last = last_on_circle(findings, circle)
+
+  claim 0 <= last < findings.size and was_said(findings[last].statement, circle)
+  claim any each in findings {
+    was_said(step, [each.statement]) and not each.is_weaker_than(findings[last])
+  }
+
+  if findings.find_where(each => was_said(step, [each.statement])) is some(at) {
+    prove was_said(findings[at].statement, circle)
+    prove at <= last
+  }
+}
+
+proof fn weakest_of_circle<T: Key + Copy>(
+  weakest: Finding<T>,
+  circle: [Statement<T>],
+  some_of: [Finding<T>],
+  findings: [Finding<T>],
+) {
+  require is_circle(circle), was_said(weakest.statement, circle), findings.has(weakest)
+  require every each in some_of { findings.has(each) }
+  require every step in circle {
+    any each in some_of {
+      was_said(step, [each.statement]) and not each.is_weaker_than(weakest)
+    }
+  }
+
+  spec usable = no_weaker_than(weakest, findings)
+
+  claim is_weakest_of_circle(weakest, findings)
+
+  prove every each in some_of { each.is_weaker_than(weakest) or usable.has(each.statement) }
+  prove is_circle_of(circle, usable)
+  if circle.has(weakest.statement) {
+    shown_by_circle(Chain<T> { steps: circle }, weakest.statement, usable)
+  } else if weakest.statement is :tied(a, b) {
+    shown_by_circle(Chain<T> { steps: circle }, :tied(b, a), usable)
+    on_circle_either_way(a, b, usable)
+  }
+}

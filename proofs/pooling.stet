@@ -47,7 +47,7 @@ spec fn support<T: Key + Copy + Owned>(votes: [Vote<T>], said: Statement<T>) -> 
   votes.sum(vote => if vote.ranking.holds(said) { vote.weight } else { 0 })
 }
 
-pub spec fn are_positive<T: Key + Copy + Owned>(votes: [Vote<T>]) -> Bool {
+internal spec fn are_positive<T: Key + Copy + Owned>(votes: [Vote<T>]) -> Bool {
   every vote in votes { vote.weight > 0 }
 }
 
