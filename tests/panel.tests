@@ -2,7 +2,7 @@
 
 import preferences { Finding, Pool, Statement, Tally, Verdict, Vote }
 import random
-import ./model { Item, Model, Person, all_items, all_pairs, model_of }
+import ./model { Item, Model, Person, all_items, all_pairs, model_of, was_said }
 
 pub data Judge { person: Person, weight: Size }
 pub data Panel { judges: List<Judge> }
@@ -96,4 +96,23 @@ pub fn ModelPool.result(self) -> Model {
   })
 
   model_of(remaining.map(each => each.statement), all_items().filter(item => @has(item)))
+}
+
+// The fewest steps of a circle of the findings that has this one, and none that's weaker.
+pub fn shortest_circle(weakest: Finding<Item>, findings: [Finding<Item>]) -> Int {
+  usable = findings.filter(step => not is_weaker(step, weakest)).map(step => step.statement)
+
+  // A walk has its first item, its latest one, and whether it has passed a preference.
+  firsts = usable.filter(said => was_said(said, [weakest.statement]))
+  var walks = firsts.map(said => (said.left(), said.right(), said is :better(_, _))), size = 1
+  while not walks.any(((start, end, is_strict)) => start == end and is_strict) {
+    walks = Set.of(walks.flat_map(((start, end, is_strict)) => {
+      onward = usable.filter(said => said.left() == end)
+      onward.map(said => (start, said.right(), is_strict or said is :better(_, _)))
+    })).keys()
+
+    size += 1
+  }
+
+  size
 }

@@ -2,7 +2,7 @@ import preferences { Finding, InvalidWeight, Pool, Ranking, Statement, Tally, Vo
 import random
 import ./history { History }
 import ./model { Person, all_pairs, expect_same, was_said }
-import ./panel { drawn_panel, is_weaker, standing_among }
+import ./panel { drawn_panel, is_weaker, shortest_circle, standing_among }
 
 // Reads a ranking such as "a > b ~ c".
 fn ranking_of(line: Str) -> Ranking<Text> {
@@ -98,6 +98,14 @@ test "the result has every item in the order first met, and all that follows" {
   expect ranking.items() == ["a", "b", "c", "d"]
   expect ranking == ranking_of("a ~ b > c").merge(ranking_of("d"))
   expect pool_of("d; c > a; b > a").ranking.items() == ["d", "c", "a", "b"]
+}
+
+data Talk { speaker: Text, minutes: Int }
+
+test "items can be records" {
+  (brief, long) = (Talk { speaker: "ann", minutes: 5 }, Talk { speaker: "ann", minutes: 50 })
+  ranking = Ranking<Talk>.of([:better(brief, long)])
+  expect Pool.of([ranking, Ranking<Talk>.of([:tied(brief, long)])]).ranking == ranking
 }
 
 test "no rankings give an empty one" {
@@ -199,7 +207,7 @@ test "the result and the overruled findings are those of the model" (seed: Int) 
   for at in 1..overruled.size { expect not is_weaker(overruled[at - 1], overruled[at]) }
 }
 
-test "each overruled finding is the weakest step of a real circle" (seed: Int) {
+test "each overruled finding is the weakest step of a shortest real circle" (seed: Int) {
   panel = drawn_panel(seed)
   (pool, findings) = (panel.pool(), panel.model().findings())
   standing = standing_among(findings)
@@ -207,6 +215,8 @@ test "each overruled finding is the weakest step of a real circle" (seed: Int) {
     circle = pool.circle_for(weakest.statement) else panic("it has a circle")
     said = circle.steps.map(step => step.statement)
     expect said[0] is :better(_, _) and was_said(weakest.statement, said)
+    expect said.size
+      == shortest_circle(weakest, if weakest.is_preference() { findings } else { standing })
     for at, step in circle.steps {
       expect step.statement.right() == said[(at + 1) % said.size].left()
       expect findings.has(step) and not is_weaker(step, weakest)
