@@ -4,8 +4,7 @@ part proofs/circles
 
 import graph { Network }
 import ./chains {
-  Chain, is_circle, is_circle_of, is_step_of_circle, on_circle_either_way, on_circle_with_more,
-  shown_by_circle, was_said,
+  is_circle, is_circle_of, is_step_of_circle, on_circle_either_way, on_circle_with_more, was_said,
 }
 import ./finding { Finding, is_listed, is_strongest_first }
 import ./reach { Reach }

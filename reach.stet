@@ -79,7 +79,6 @@ fn add_to_each(edit sets: List<BitSet>, chosen: BitSet, more: BitSet) {
 
   listed = chosen.list()
   for done, at in listed {
-    invariant sets.size == old sets.size
     invariant every a in 0..sets.size {
       every b: Int {
         sets[a].has(b) == ((old sets)[a].has(b) or (listed[..done].has(a) and more.has(b)))

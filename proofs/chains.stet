@@ -99,13 +99,6 @@ pub proof fn implies_with_more<T: Key + Copy>(
   require every said in fewer { was_said(said, more) }
 
   claim if implies(fewer, a, b) { implies(more, a, b) }
-
-  unfold implies(fewer, a, b)
-  prove every chain: Chain<T> {
-    if chain.links(fewer, a, b) { implies(more, a, b) }
-  } by {
-    implied_by(chain, more, a, b)
-  }
 }
 
 // Whether the statements lead from a to b, with or without crossing `said` once.
@@ -133,7 +126,6 @@ pub proof fn implies_is_transitive<T: Key + Copy>(statements: [Statement<T>]) {
       and if said is :tied(left, right) { implies(statements, right, left) }
   }
 
-  prove every a: T { implies(statements, a, a) } by { implies_itself(statements, a) }
   prove every a: T, b: T, c: T {
     if implies(statements, a, b) and implies(statements, b, c) { implies(statements, a, c) }
   } by {
@@ -165,11 +157,8 @@ pub proof fn implies_with_one_more<T: Key + Copy>(
   } else {
     prove every x: T, y: T {
       if implies(statements, x, y) { implies(more, x, y) }
-    } by {
-      implies_with_more(statements, more, x, y)
     }
 
-    implies_what_was_said(more, said)
     implies_is_transitive(more)
   }
 }
@@ -199,7 +188,6 @@ pub proof fn on_circle_if_it_leads_back<T: Key + Copy>(
   claim is_step_of_circle(said, statements)
     == implies_strictly(statements, said.right(), said.left())
 
-  unfold is_step_of_circle(said, statements)
   prove every chain: Chain<T> {
     if is_circle_of(chain.steps, statements) and chain.steps.has(said) {
       implies_strictly(statements, said.right(), said.left())
@@ -262,7 +250,7 @@ proof fn chains_make_circle<T: Key + Copy>(
   }
 }
 
-pub proof fn shown_by_circle<T: Key + Copy>(
+proof fn shown_by_circle<T: Key + Copy>(
   chain: Chain<T>,
   said: Statement<T>,
   statements: [Statement<T>],
@@ -282,11 +270,8 @@ pub proof fn on_circle_with_more<T: Key + Copy>(
 
   claim if is_step_of_circle(said, fewer) { is_step_of_circle(said, more) }
 
-  unfold is_step_of_circle(said, fewer)
   prove every chain: Chain<T> {
     if is_circle_of(chain.steps, fewer) and chain.steps.has(said) { is_step_of_circle(said, more) }
-  } by {
-    shown_by_circle(chain, said, more)
   }
 }
 
@@ -297,6 +282,5 @@ pub proof fn on_circle_either_way<T: Key + Copy>(a: T, b: T, statements: [Statem
   claim is_step_of_circle(:tied(a, b), statements) == is_step_of_circle(:tied(b, a), statements)
 
   on_circle_if_it_leads_back(:tied(a, b), statements)
-  on_circle_if_it_leads_back(:tied(b, a), statements)
   implies_is_transitive(statements)
 }

@@ -13,8 +13,6 @@ proof fn no_weaker_come_first<T: Key + Copy>(findings: [Finding<T>], at: Int, co
   claim is_weakest_of_circle(findings[at], findings)
     == is_step_of_circle(findings[at].statement, first)
 
-  prove at < count and first[at] == findings[at].statement
-  prove every i in 0..findings.size { (i < count) == not findings[i].is_weaker_than(findings[at]) }
   on_circle_with_more(findings[at].statement, first, no_weaker_than(findings[at], findings))
   on_circle_with_more(findings[at].statement, no_weaker_than(findings[at], findings), first)
 }
@@ -130,11 +128,6 @@ proof fn last_is_weakest<T: Key + Copy>(
   claim any each in findings {
     was_said(step, [each.statement]) and not each.is_weaker_than(findings[last])
   }
-
-  if findings.find_where(each => was_said(step, [each.statement])) is some(at) {
-    prove was_said(findings[at].statement, circle)
-    prove at <= last
-  }
 }
 
 proof fn weakest_of_circle<T: Key + Copy>(
@@ -157,10 +150,7 @@ proof fn weakest_of_circle<T: Key + Copy>(
 
   prove every each in some_of { each.is_weaker_than(weakest) or usable.has(each.statement) }
   prove is_circle_of(circle, usable)
-  if circle.has(weakest.statement) {
-    shown_by_circle(Chain<T> { steps: circle }, weakest.statement, usable)
-  } else if weakest.statement is :tied(a, b) {
-    shown_by_circle(Chain<T> { steps: circle }, :tied(b, a), usable)
-    on_circle_either_way(a, b, usable)
-  }
+
+  // The circle may have a tie the other way round.
+  if weakest.statement is :tied(a, b) { on_circle_either_way(a, b, usable) }
 }

@@ -14,7 +14,6 @@ proof fn held_unless_weakest<T: Key + Copy + Owned>(pool: Pool<T>, found: Findin
   )
   if not is_weakest_of_circle(found, pool.findings) {
     prove pool.standing.has(found) and without_weak_ties(pool.standing).has(found)
-    prove remaining_among(pool.findings).has(found.statement)
   }
 }
 
@@ -82,11 +81,7 @@ proof fn margin_is_within_support<T: Key + Copy + Owned>(
 
   claim 0 < found.margin <= support(votes, found.statement)
 
-  spec a = found.statement.left()
-  spec b = found.statement.right()
   prove pool.tallies.finds(found)
-  tally_is_support(pool, votes, a, b)
-  support_is_bounded(votes, :better(b, a))
 }
 
 // If some vote holds a statement about two items, and none prefers against it, then it's found.
@@ -229,20 +224,6 @@ proof fn same_tallies<T: Key + Copy + Owned>(
 
   claim every item: T { pool.ranking.has(item) == other.ranking.has(item) }
   claim every a: T, b: T { pool.tally(a, b) == other.tally(a, b) }
-
-  prove every item: T { pool.ranking.has(item) == other.ranking.has(item) }
-  prove every said: Statement<T> { support(votes, said) == support(reordered, said) } by {
-    permutation_sum(votes, reordered, vote => if vote.ranking.holds(said) {
-      vote.weight
-    } else {
-      0
-    })
-  }
-
-  prove every a: T, b: T { pool.tally(a, b) == other.tally(a, b) } by {
-    tally_is_support(pool, votes, a, b)
-    tally_is_support(other, reordered, a, b)
-  }
 }
 
 internal proof fn reordered_is_included<T: Key + Copy + Owned>(

@@ -52,11 +52,6 @@ proof fn nothing_follows_from_nothing<T: Key + Copy>(none_yet: [Statement<T>]) {
   require none_yet.size == 0
 
   claim every a: T, b: T { implies(none_yet, a, b) == (a == b) }
-
-  prove every a: T, b: T { implies(none_yet, a, b) == (a == b) } by {
-    implies_itself(none_yet, a)
-    if implies(none_yet, a, b) { by_induction(none_yet, a, b, item => item == a) }
-  }
 }
 
 proof fn links_with_one_more<T: Key + Copy + Owned>(
@@ -120,7 +115,6 @@ proof fn marks_with_one_more<T: Key + Copy + Owned>(
     implies_with_one_more(added, said, a, b)
   }
 
-  prove every each in added { more.has(each) }
   prove every node in 0..items.size {
     if before.has(node) {
       implies_strictly(more, items.key_at(node), items.key_at(node))
@@ -133,11 +127,8 @@ proof fn marks_with_one_more<T: Key + Copy + Owned>(
       meets_mark(after, items, more, high)
     }
   } by {
-    if added.has(strict) and implies(added, strict.right(), strict.left()) {
-      prove meets_mark(before, items, added, strict.left())
-    } else {
+    if not (added.has(strict) and implies(added, strict.right(), strict.left())) {
       new_circle(added, said, strict)
-      prove after.has(left)
     }
   }
 }
@@ -154,8 +145,6 @@ proof fn closed_circle<T: Key + Copy>(added: [Statement<T>], said: Statement<T>)
   }
 
   implies_itself(added, said.left())
-  implies_itself(added, said.right())
-  prove more.has(said) and every each in added { more.has(each) }
   if said is :tied(left, right) {
     if implies(added, left, right) {
       one_way_is_strict(added, left, right)
@@ -180,8 +169,6 @@ proof fn new_circle<T: Key + Copy>(
   claim implies(more, strict.left(), said.left()) and implies(more, said.left(), strict.left())
 
   implies_with_one_more(added, said, strict.right(), strict.left())
-  implies_with_one_more(added, said, strict.left(), said.left())
-  implies_with_one_more(added, said, said.left(), strict.left())
   implies_is_transitive(added)
 }
 
