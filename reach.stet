@@ -6,7 +6,7 @@ part proofs/reach
 
 import bitset { BitSet }
 import ./chains {
-  by_induction, implies, implies_across, implies_is_transitive, implies_itself, implies_strictly,
+  implies, implies_across, implies_is_transitive, implies_itself, implies_strictly,
   implies_with_one_more, is_step_of_circle, on_circle_if_it_leads_back, one_way_is_strict,
 }
 import ./statement { Statement }
@@ -77,7 +77,9 @@ fn add_to_each(edit sets: List<BitSet>, chosen: BitSet, more: BitSet) {
     }
   }
 
-  listed = chosen.list()
+  // Adding a whole set takes time for every node that there is, however few it has.
+  (listed, nodes) = (chosen.list(), more.list())
+  is_sparse = nodes.size <= sets.size / 64
   for done, at in listed {
     invariant every a in 0..sets.size {
       every b: Int {
@@ -85,8 +87,16 @@ fn add_to_each(edit sets: List<BitSet>, chosen: BitSet, more: BitSet) {
       }
     }
 
-    sets[at].add_all(more)
+    if is_sparse { add_one_by_one(edit sets[at], nodes) } else { sets[at].add_all(more) }
   }
+}
+
+fn add_one_by_one(edit set: BitSet, nodes: [Size]) {
+  claim every b: Int {
+    set.has(b) == ((old set).has(b) or nodes.any(node => node == b))
+  }
+
+  for node in nodes { set.add(node) }
 }
 
 pub type Reach<T: Key + Copy + Owned> {

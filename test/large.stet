@@ -225,5 +225,6 @@ fn main() {
   check_pools(10_000, 50, 50)
   check_pools(20, 500, 500)
   check_pools(20, 500, 1_000)
+  check_pools(2_500, 5, 5_000)
   check_pool_of_duels(500)
 }
