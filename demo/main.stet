@@ -1,6 +1,6 @@
 // Three friends choose where to have dinner. Nobody has tried every place.
 
-import preferences { Ranking }
+import preferences { Pool, Ranking, Vote }
 
 fn print_tiers(title: Str, ranking: Ranking<Text>) {
   Console.print("{title}: {ranking.tiers().map(tier => tier.join(", ")).join(" | ")}")
@@ -36,4 +36,16 @@ fn main() {
   Console.print("The best evenings: {evenings.best()}")
 
   _ = both.merge(cat) catch conflict { Console.print("Cat can't join, as {conflict}") }
+
+  // They vote instead, and it's Cat's birthday.
+  pool = Pool.of_weighted([
+    Vote { ranking: ann },
+    Vote { ranking: bob },
+    Vote { ranking: cat, weight: 2 },
+  ])
+  print_tiers("Pooled", pool.ranking)
+  if pool.overruled().first() is some(finding)
+      and pool.circle_for(finding.statement) is some(circle) {
+    Console.print("Overruled {finding}, as {circle}")
+  }
 }

@@ -16,5 +16,8 @@ test "the demo picks a place, and says why Cat's view can't be merged" {
     `The best evenings: [("sushi", "Friday"), ("tacos", "Friday")]`,
     "Cat can't join, as the rankings contradict each other: "
       + "pizza > diner (first), diner > tacos (second), tacos > pizza (first)",
+    "Pooled: thai, sushi | pizza, diner | tacos",
+    "Overruled pizza > diner (1), as these findings go round in a circle: "
+      + "pizza > diner (1), diner > tacos (2), tacos > pizza (1)",
   ]
 }
