@@ -52,6 +52,8 @@ Rankings are values, and no call changes one. To add a statement, merge with a r
 | `a.distance(b)` | The number of pairs (x, y) for which `is_at_least` is true in just one of them. A preference is 1 away from a tie or a gap and 2 from its reverse, and a tie is 2 away from a gap. An item that only one has counts 1, besides its preferences and ties. |
 | `a == b` | Whether they have the same items and verdicts, which is when their distance is 0. |
 
+To combine many rankings that may disagree, see [Pooling](#pooling).
+
 ## Breaking ties
 `a.break_ties(b)` changes only the pairs that a ties. An item is *untouched* if b neither prefers it to another item of its own tied group, nor prefers one of those to it. Preferences that b only implies count too, and an item that b lacks is untouched.
 - The untouched items of a group stay tied with one another, so a later tie-breaker can still settle them.
@@ -78,13 +80,71 @@ fn main() {
 ```
 `a.break_ties(b).break_ties(c)` may differ from `a.break_ties(b.break_ties(c))`, in which c only settles the ties of b. They're equal when all three have the same items, and b and c have no gaps.
 
+## Pooling
+A `Pool` makes one ranking out of many, by how much support each view has, and says what it overruled and why. Disagreement is never refused.
+
+```stet
+import local/preferences { Pool, Ranking, Vote }
+
+fn main() {
+  // A committee of nine, in three camps, chooses what to build.
+  parents = Ranking<Text>.of([:better("school", "park"), :better("park", "road")])
+  walkers = Ranking<Text>.of([:better("park", "road"), :better("road", "school")])
+  drivers = Ranking<Text>.of([:better("road", "school"), :better("school", "park")])
+  pool = Pool.of_weighted([
+    Vote { ranking: parents, weight: 4 },
+    Vote { ranking: walkers, weight: 3 },
+    Vote { ranking: drivers, weight: 2 },
+  ])
+
+  Console.print("{pool.ranking.tiers()}")  // [["school"], ["park"], ["road"]]
+  if pool.tally("road", "school") is some(tally) {
+    Console.print("{tally.better} to {tally.worse}")  // 5 to 4
+  }
+
+  Console.print("{pool.overruled()}")  // [road > school (1)]
+  if pool.circle_for(:better("road", "school")) is some(circle) {
+    // these findings go round in a circle: road > school (1), school > park (3), park > road (5)
+    Console.print("{circle}")
+  }
+}
+```
+
+| Call | |
+|-|-|
+| `Pool.of(rankings)` | Each ranking has the weight 1. |
+| `Pool.of_weighted(votes)` | A `Vote` has a `ranking`, and a `weight` that's 1 unless you give it. It counts as that many copies. A weight that isn't from 1 to a billion fails with an `InvalidWeight`, which has the `position` of the first such vote, counting from 0, and its `weight`. |
+| `pool.ranking` | The result, which is an ordinary ranking. |
+| `pool.tally(x, y)` | The weights that hold x to be `better` than y, `worse`, and `tied`. It's none unless they're two different items of the result. |
+| `pool.overruled()` | The findings that the result doesn't hold, strongest first. Each has a `statement` and a `margin`. |
+| `pool.circle_for(statement)` | One circle that set an overruled finding aside, or none for any other statement. Its `steps` are findings. The first is a preference and each leads to the next, so a tie may be turned round. A preference's circle passes no item twice. |
+
+The rule is this:
+1. **Tallies.** For two items x and y, add up the weights of the rankings that prefer x, those that prefer y, and those that tie them. Implied verdicts count. A ranking that has no view on the pair, or lacks either item, abstains.
+2. **Findings.** If more weight prefers x than y, the finding is x > y, and its *margin* is the difference, however much weight ties them. If equal weight prefers each, perhaps none, and more than that ties them, the finding is x ~ y, and its margin is the weight that ties them less the weight that prefers x. Otherwise the pair has no finding. A finding with a smaller margin is *weaker*, and at equal margins, a tie is weaker than a preference.
+3. **Circles.** A preference is set aside if it's a step of a circle of findings in which no step is weaker than it, even if the other steps are set aside too. So is a tie, but its circle can't use a preference that was set aside, and may pass an item or a tie twice. A circle has at least one preference.
+4. **The result** has the items of all the rankings, in the order in which they're first met. It holds the remaining findings and all that follows from them, and every other pair is incomparable. A finding that was set aside isn't overruled if it follows from the rest.
+
+**Careful: when each judge sees only a few items, many margins are equal, and many pairs end incomparable.** A circle loses all of its steps that are equally weakest, so one whose margins are all 1 leaves nothing. Have the judges see more of the same items, and expect `best()` to list several.
+
 ## Size
 `compare` takes constant time. Ties are cheap, since the cost goes by the number of *groups* of tied items: g groups take about g²/16 bytes, and most other calls take time in proportion to g². On one core, those calls took under a second for 10,000 untied items, up to 17 seconds for 40,000, and 2 seconds for three million items in 300 groups. These can cost more:
 - **`product`, `agreement` and `break_ties`** cost what their result's groups do. A product has a group for each pair of groups, and the other two have at most one for each pair that shares an item. So breaking the ties of three million items in 300 groups, by an unrelated score with 300 values, made 90,000 groups, and took 13 seconds and 1.2 GB.
 - **`distance`** takes time in proportion to g for each pair of groups that shares an item. For three million items and two unrelated scores, that was half a second with 300 groups each, and 5 seconds with 1,000. `==` doesn't have this cost.
 - **`merge`** takes time and memory for each statement. A ranking that didn't come from `of` or `merge` is merged, and quoted in a `Conflict`, by its fewest statements, and m incomparable items stacked above n others need m × n of those. Merging 5,000 above 5,000 took 4 seconds and 2 GB, and 10,000 above 10,000 took 18 seconds and 8.5 GB.
 
-`of` and `merge` panic beyond 2^30 items or statements, where a tie counts as two.
+A pool's cost goes by pairs of *items*, tied or not. It takes time for every pair in each ranking, about 600 bytes for each pair that has a finding, and up to n²/4 bytes for n items in all. Each `circle_for` is a new search through the findings. These are for rankings in random orders, with weights of up to a billion and items that are texts of about 20 bytes, on one core:
+
+| Rankings | Pooling | `overruled` | One `circle_for` | Memory |
+|-|-|-|-|-|
+| 10,000 of the same 50 items | 0.2 s | under 1 ms | under 1 ms | 110 MB |
+| 20 of the same 500 items | 0.1 s | 10 ms | 40 ms | 70 MB |
+| 20 of the same 2,000 items | 3.5 s | 0.4 s | 1 s | 1 GB |
+| 20 that each have 500 of 10,000 items | 1 s | 0.2 s | 0.9 s | 1.4 GB |
+| 10,000 that each have 50 of 1,000 items | 1.2 s | 0.1 s | 0.2 s | 280 MB |
+| 10,000 that each have 50 of 10,000 items | 8 s | 2.5 s | 5 s | 5.9 GB |
+
+`of` and `merge` panic beyond 2^30 items or statements, where a tie counts as two. So does a pool beyond that many findings, and `circle_for` beyond half as many.
 
 ## What's proved
 The proofs are checked for rankings of Int items, and for Int and Text scores. They cover the calls that return or are refused, and assume the claims of Stet's own libraries. The claims stand at the top of each function, proved.stet has the laws that relate several, and chains.stet says what "follows from" and "a circle" mean.
@@ -99,14 +159,21 @@ The proofs are checked for rankings of Int items, and for Int and Text scores. T
 - `tied_groups` has just the ranking's items, each once, and two share a group exactly when they're tied. No group is empty.
 - The fewest statements are true of the ranking and give the same ranking back, and none of them can be spared. `fewest_statements` never panics.
 - `distance` is the count that's described above. It's 0, and `==` is true, exactly when the rankings have the same items and verdicts.
+- A pool is refused exactly when a weight isn't from 1 to a billion, and the refusal names the first such vote.
+- A pool's tallies, its findings and the ones that it sets aside are exactly as the rule says. The findings that remain never contradict each other.
 
 ## What's checked on every call
-`of` and `merge` get their groups of tied items, and a refusal's circle, from two searches in Stet's graph library that aren't proved. Each call checks what those return, and would panic if it were wrong. It's proved that a call which passes the checks keeps these rules, and only tested that the checks always pass.
+`of`, `merge` and a pool get their groups of tied items, and their circles, from searches in Stet's graph library that aren't proved. Each call checks what those return, and would panic if it were wrong. It's proved that a call which passes the checks keeps these rules, and only tested that the checks always pass.
 - A ranking from `of` has just the items that were listed or mentioned, and holds every statement. It holds nothing that doesn't follow from them, so a gap is never reported as a tie or a preference.
 - A merge has just the items of both rankings, keeps every preference and tie of both, and adds only what follows.
 - `of` is refused only if no ranking could hold all of the statements, and `merge` only if none could keep both rankings.
 - A refusal's circle is real: it begins with a strict statement, each one leads to the next, and the last leads back to the first.
 - A `Contradiction` is made of the statements that were given. A `Conflict` is made of those that the two rankings are quoted by, and each step names the right source, which does hold that statement.
+- A pool's result has just the items of its rankings. It holds the remaining findings, and nothing that doesn't follow from them.
+- `overruled` has exactly the findings that the result doesn't hold, strongest first. Each is a step of a real circle of findings in which no step is weaker.
+- The result holds every preference and tie that all the rankings hold. If some ranking could keep them all, the result is the least one that does, as their merge is.
+- The order of the rankings never changes a verdict.
+- `circle_for` is none exactly for what isn't an overruled finding. Its circle is real, is made of findings with their margins, and has that finding and no weaker one. A tie's circle has no preference that was set aside.
 
 ## What's only tested
 These are tested on generated rankings of up to seven items, and the first two also on rankings of 90 items, and on every way to give one statement or none for each pair of four items.
@@ -114,5 +181,7 @@ These are tested on generated rankings of up to seven items, and the first two a
 - No other list that implies a ranking is shorter than its fewest statements.
 - A ranking that didn't come from `of` or `merge` is quoted by its fewest statements.
 - The order of the items in each list.
+- A pool's circle is a shortest one. A preference's passes no item twice, and a tie's passes no item or tie more than twice.
+- `overruled` lists no finding twice.
 
-Examples test the text of a refusal, items that are records, and that `by_score` scores each item once. That the other calls don't panic is only tested too. The tests compare each operation with a slow, plain model (tests/model.tests), and test/large.stet runs most of them on 10,000 untied items, or up to 500,000 with ties, with a limit on each call's time.
+Examples test the text of a refusal and of a pool's circle, items that are records, and that `by_score` scores each item once. That the other calls don't panic is only tested too. The tests compare each operation with a slow, plain model (tests/model.tests and tests/panel.tests), and test/large.stet runs most of them on 10,000 untied items, or up to 500,000 with ties, with a limit on each call's time. It also pools 10,000 rankings of 50 items, and 20 of 500.
