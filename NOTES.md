@@ -1,7 +1,9 @@
 # Notes
 
 ## Open questions about the spec
-None.
+**What should close scores be when they can't all be tied?** The ticket for ranking with a tolerance ties any two scores that differ by the tolerance or less. With a 10, b 7, c 4 and the tolerance 3, that gives a ~ b and b ~ c, but a > c, which breaks rule 1. Rules 1 and 12 are kept, so a > c, and b is *incomparable* with both. A tie is given up only where those two rules forbid it: when some third score is within the tolerance of just one of the pair.
+
+The price is that a tie-breaker gets no say on such a pair (rule 3), and that's common when many scores are close together. The other ways are to tie a whole run of close scores, which breaks rule 12, or to refuse such scores. Is the gap what's wanted?
 
 ## Rules that must always hold
 1. Every ranking is transitive: if I like a at least as much as b, and b at least as much as c, then I like a at least as much as c, and strictly so if either step was strict.
@@ -15,6 +17,8 @@ None.
 9. Every finding that a pool overrules is a step of a real circle of findings in which no step is weaker, and the pool's result holds nothing that doesn't follow from the findings.
 10. A pool's result holds every preference and tie that all of its rankings hold. If they can all be merged, it equals their merge.
 11. The order of the rankings in a pool never changes a verdict.
+12. In a ranking by score with a tolerance, one item is preferred to another exactly when its score leads by more than the tolerance.
+13. The order in which the items are given to such a ranking never changes a verdict.
 
 ## Rules that the owner has settled
 - An item is *untouched* if the tie-breaker neither prefers it to another item of its own tied group, nor prefers one of those to it. Implied preferences count, and an item that the tie-breaker lacks is untouched. The untouched items of a group stay tied with one another. Any other pair in the group is compared as the tie-breaker compares it, and becomes incomparable if it has no view on the pair or lacks one of the two.
@@ -27,6 +31,7 @@ None.
 - In a pool, a ranking counts as many times as its weight, which is 1 unless it's given. A weight that isn't from 1 to a billion is refused, naming the first such ranking. Disagreement is never refused.
 - A pair's *finding* is the preference that has more weight than its reverse, by that *margin*, however much weight ties them. If the two have equal weight and more than that ties them, it's a tie, by the excess. Implied verdicts count, and a ranking with no view abstains. A smaller margin is *weaker*, and at equal margins a tie is weaker than a preference.
 - A preference is set aside if it's a step of a circle of findings with no weaker step, even if the others are set aside too. So is a tie, but its circle can't use a preference that was set aside, and may pass an item or a tie twice. The result holds the remaining findings and what follows. A finding is *overruled* only if the result doesn't hold it.
+- A tolerance is a whole number, and scores can be any distance apart. With 0, the result equals the ranking by score. A negative one is refused, even with no items, and the refusal gives it.
 
 ## Other rules
 - Lists of items come in the order in which the ranking first met them.
@@ -35,3 +40,5 @@ None.
 - A circle begins with a strict statement, and each statement ends at the item that the next begins with, so a tie may be quoted the other way round.
 - A pool's overruled findings that are equally strong come in no promised order, and an overruled tie names first the item that was met first.
 - The circle for an overruled finding is a shortest one, and a preference's circle begins with that preference.
+- Two scores are *close* if they differ by the tolerance or less. Items with close scores are tied if they're close to just the same items, and otherwise incomparable (see the open question).
+- No item is scored if the tolerance is refused.
