@@ -134,6 +134,18 @@ pub fn Ranking.by_score<T: Key + Copy + Owned, S: Ordered + Key + Copy + Owned>(
     }
   }
 
+  Numbered { groups, values } = number_in_order(score_each(items, score))
+  Ranking { groups, order: Order.chain(values.size) }
+}
+
+// Scores each distinct item once, in the order in which they're first met.
+fn score_each<T: Key + Copy + Owned, S: Key + Copy + Owned>(
+  items: [T],
+  score: fn(T) -> S,
+) -> Map<T, S> {
+  claim every item: T { result.has(item) == items.has(item) }
+  claim every item, value in result { value == score(item) }
+
   distinct = Set.of(items)
   var scores = Map<T, S>()
   for item in distinct {
@@ -146,8 +158,7 @@ pub fn Ranking.by_score<T: Key + Copy + Owned, S: Ordered + Key + Copy + Owned>(
     scores[item] = score(item)
   }
 
-  Numbered { groups, values } = number_in_order(scores)
-  Ranking { groups, order: Order.chain(values.size) }
+  scores
 }
 
 pub fn Ranking.size(self) -> Size { @groups.size }
