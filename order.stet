@@ -29,6 +29,13 @@ pub fn Order.chain(size: Size) -> Order {
   Order { below: List.filled_by(size, group => BitSet.new().complement(group)) }
 }
 
+// Returns the order in which each group beats those whose numbers are less than its height.
+pub fn Order.staircase(heights: [Size]) -> Order {
+  require every group, height in heights { height <= group }
+
+  Order { below: heights.map(height => BitSet.new().complement(height)) }
+}
+
 pub fn Order.size(self) -> Size { @below.size }
 
 // A number that isn't a group neither beats nor is beaten.

@@ -13,6 +13,7 @@ import ./circles {
   circle_through, is_weakest_of_circle, no_circle_remains, no_weaker_than, same_are_set_aside,
   set_aside, standing_among, without_weak_ties,
 }
+import ./closeness { count_led, level_ties }
 import ./conflict
 import ./differences { count_differences, differences, differs }
 import ./finding { is_listed, is_strongest_first }
@@ -58,6 +59,13 @@ Overlap<T: Shown> is Shown {
   fn text(self) -> Text {
     "these items can't be stacked above themselves: {@items.map(item => "{item}").join(", ")}"
   }
+}
+
+// Why scores weren't ranked: the tolerance is negative.
+pub data InvalidTolerance { tolerance: Int }
+
+InvalidTolerance is Shown {
+  fn text(self) -> Text { "the tolerance is {@tolerance}, but it has to be 0 or more" }
 }
 
 // Some items, and all that's known about which are preferred. No call changes a ranking.
@@ -136,6 +144,22 @@ pub fn Ranking.by_score<T: Key + Copy + Owned, S: Ordered + Key + Copy + Owned>(
 
   Numbered { groups, values } = number_in_order(score_each(items, score))
   Ranking { groups, order: Order.chain(values.size) }
+}
+
+// Returns the ranking in which an item is preferred to another if its score leads by more than the
+// tolerance. It calls `score` once for each distinct item.
+//
+// Items whose scores are within the tolerance are tied, unless a third is within it of just one of
+// them. Then a tie wouldn't be transitive, so they're incomparable.
+pub fn Ranking.by_score_within(items: [T], score: fn(T) -> Int, tolerance: Int) -> Ranking<T>
+    fails InvalidTolerance {
+  if tolerance < 0 { fail InvalidTolerance { tolerance } }
+
+  Numbered { groups, values } = number_in_order(level_ties(score_each(items, score), tolerance))
+  Ranking {
+    groups,
+    order: Order.staircase(values.map(value => count_led(value, values, tolerance))),
+  }
 }
 
 // Scores each distinct item once, in the order in which they're first met.

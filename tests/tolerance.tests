@@ -1,0 +1,83 @@
+import preferences { InvalidTolerance, Ranking }
+
+fn within(scores: [(Text, Int)], tolerance: Int) -> Ranking<Text> {
+  by_name = Map<Text, Int>.of_pairs(copy scores)
+  Ranking<Text>.by_score_within(by_name.keys(), name => by_name[name], tolerance)
+}
+
+test "close scores tie, so that a tie-breaker gets its say" {
+  battery = within([("a", 601), ("b", 600), ("c", 540)], 5)
+  expect battery.ties("a", "b") and battery.prefers("a", "c") and battery.prefers("b", "c")
+  expect battery.best() == ["a", "b"]
+
+  price = Ranking<Text>.of([:better("c", "b"), :better("b", "a")])
+  expect battery.break_ties(price) == Ranking<Text>.of([:better("b", "a"), :better("a", "c")])
+}
+
+test "a lead of just the tolerance is a tie" {
+  expect within([("a", 10), ("b", 7)], 3).ties("a", "b")
+  expect within([("a", 10), ("b", 7)], 2).prefers("a", "b")
+}
+
+test "the tolerance 0 gives the ranking by score" {
+  by_score = Ranking<Text>.by_score(["a", "b", "c"], name => if name == "c" { 1 } else { 2 })
+  expect within([("a", 2), ("b", 2), ("c", 1)], 0) == by_score
+}
+
+test "no items give an empty ranking" { expect within([], 5).items().is_empty() }
+
+test "a negative tolerance is refused, even with no items" {
+  expect within([("a", 2), ("b", 2), ("c", 1)], -1) fails InvalidTolerance { tolerance: -1 }
+  expect within([], -1) fails InvalidTolerance { tolerance: -1 }
+}
+
+test "a refusal reads as a sentence, and comes before any item is scored" {
+  var scored = List<Int>()
+  _ = Ranking<Int>.by_score_within([1, 2], item => {
+    scored.push(item)
+    item
+  }, -7) catch refusal {
+    expect "{refusal}" == "the tolerance is -7, but it has to be 0 or more"
+    expect scored.is_empty()
+    return
+  }
+
+  expect false
+}
+
+test "each distinct item is scored once, and listed where it was first met" {
+  scores = Map<Text, Int>.of_pairs([("a", 3), ("b", -1), ("c", -18), ("d", -20)])
+  var scored = List<Text>()
+  ranking = Ranking<Text>.by_score_within(["d", "a", "c", "b", "a"], name => {
+    scored.push(name)
+    scores[name]
+  }, 4)
+
+  expect scored == ["d", "a", "c", "b"] and ranking.items() == scored
+  expect ranking.tiers() == [["a", "b"], ["d", "c"]]
+  expect ranking.ties("a", "b") and ranking.ties("d", "c")
+}
+
+test "scores can be any distance apart" {
+  (top, bottom) = (Int.max_value(), Int.min_value())
+  expect within([("a", top), ("b", bottom)], each(1, top)).prefers("a", "b")
+  expect within([("a", top), ("b", 0)], top).ties("a", "b")
+  expect within([("a", -1), ("b", bottom)], top).ties("a", "b")
+  expect within([("a", 0), ("b", bottom)], top).prefers("a", "b")
+}
+
+test "a score that's close to two that are far apart is tied with neither" {
+  ranking = within([("a", 10), ("b", 7), ("c", 4)], 3)
+  expect ranking.prefers("a", "c")
+  expect ranking.compare("a", "b") == :incomparable and ranking.compare("b", "c") == :incomparable
+  expect ranking.tiers() == [["a", "b"], ["c"]]
+
+  // A tie-breaker never fills a gap.
+  expect ranking.break_ties(Ranking<Text>.of([:better("b", "a")])) == ranking
+}
+
+test "a run of close scores keeps the ties that it can, and doesn't disturb others" {
+  ranking = within([("a", 11), ("b", 10), ("c", 8), ("d", 8), ("e", 5), ("f", 1), ("g", 0)], 3)
+  expect ranking.tied_groups() == [["a", "b"], ["c", "d"], ["e"], ["f", "g"]]
+  expect ranking.prefers("b", "e") and ranking.prefers("e", "f")
+}
