@@ -1,7 +1,7 @@
 // Rankings that were made in several steps, each beside the model that took the same steps.
 
 import preferences { Ranking, Statement }
-import ./model { Item, Model, Person, all_pairs }
+import ./model { Item, Model, Person, all_pairs, model_within }
 
 pub type Step =
   | agree(Person)
@@ -10,6 +10,7 @@ pub type Step =
   | stack(Person)
   | leave_out(Item)
   | score([i8; 7])
+  | score_within([Item; 7], Item)
 
 type Steps = List<Step> where it.size <= 3
 
@@ -73,6 +74,10 @@ pub fn Made.after(self, step: Step) -> Made {
     :score(scores) => unstated(
       Ranking.by_score(@ranking.items(), item => scores[item]),
       all_pairs().filter(((a, b)) => @model.has(a) and @model.has(b) and scores[a] >= scores[b]),
+    )
+    :score_within(scores, tolerance) => unstated(
+      Ranking.by_score_within(@ranking.items(), item => 2 * scores[item], tolerance),
+      model_within(@ranking.items(), scores.map(score => 2 * score), tolerance).facts.keys(),
     )
   }
 }

@@ -32,6 +32,22 @@ fn closure_of(given: Set<(Item, Item)>) -> Model {
   Model { facts }
 }
 
+// A lead of more than the tolerance is a preference. Any other pair is tied, unless that would
+// imply a preference that the scores don't give.
+pub fn model_within(items: [Item], scores: [Int], tolerance: Int) -> Model {
+  pairs = all_pairs().filter(((a, b)) => items.has(a) and items.has(b))
+  leads = pairs.filter(((a, b)) => i128(scores[a]) > i128(scores[b]) + i128(tolerance))
+  ties = pairs.filter(((a, b)) => {
+    not leads.has((a, b))
+      and not leads.has((b, a))
+      and closure_of(Set.of(leads + [(a, b), (b, a)])).facts
+        .keys()
+        .all(((x, y)) => { leads.has((x, y)) or ([a, b].has(x) and [a, b].has(y)) })
+  })
+
+  Model { facts: Set.of(leads + ties) }
+}
+
 pub fn Model.has(self, item: Item) -> Bool { @facts.has((item, item)) }
 
 pub fn Model.compare(self, a: Item, b: Item) -> Verdict? {

@@ -1,4 +1,6 @@
 import preferences { InvalidTolerance, Ranking }
+import random
+import ./model { Item, all_items, all_pairs, expect_same, model_within }
 
 fn within(scores: [(Text, Int)], tolerance: Int) -> Ranking<Text> {
   by_name = Map<Text, Int>.of_pairs(copy scores)
@@ -80,4 +82,48 @@ test "a run of close scores keeps the ties that it can, and doesn't disturb othe
   ranking = within([("a", 11), ("b", 10), ("c", 8), ("d", 8), ("e", 5), ("f", 1), ("g", 0)], 3)
   expect ranking.tied_groups() == [["a", "b"], ["c", "d"], ["e"], ["f", "g"]]
   expect ranking.prefers("b", "e") and ranking.prefers("e", "f")
+}
+
+// These are near enough to each other to make runs of close scores.
+type Score = Int where -8 <= it <= 8
+
+test "a ranking of near scores is the model's, in any order" (
+  items: List<Item>,
+  scores: [Score; 7],
+  tolerance: Item,
+  seed: Int,
+) {
+  ranking = Ranking.by_score_within(items, item => scores[item], tolerance)
+  expect_same(ranking, model_within(items, scores.map(score => Int(score)), tolerance))
+  expect ranking.items() == Set.of(items).keys()
+
+  var rng = random.new(seed), shuffled = copy items
+  rng.shuffle(edit shuffled)
+  expect Ranking.by_score_within(shuffled, item => scores[item], tolerance) == ranking
+}
+
+test "any scores and tolerance give the model's ranking, or a refusal" (
+  scores: [Int; 7],
+  tolerance: Int,
+) {
+  ranking = Ranking.by_score_within(all_items(), item => scores[item], tolerance) catch refusal {
+    expect tolerance < 0 and refusal.tolerance == tolerance
+    return
+  }
+
+  expect tolerance >= 0
+  expect_same(ranking, model_within(all_items(), scores, tolerance))
+}
+
+test "the tolerance 0 changes nothing" (items: List<Item>, scores: [Score; 7]) {
+  expect Ranking.by_score_within(items, item => scores[item], 0)
+    == Ranking.by_score(items, item => scores[item])
+}
+
+test "scores in clusters that are far apart tie every close pair" (
+  clusters: [Item; 7],
+  noise: [Item; 7],
+) {
+  ranking = Ranking.by_score_within(all_items(), item => 13 * clusters[item] + noise[item], 6)
+  for (a, b) in all_pairs() { expect ranking.ties(a, b) == (clusters[a] == clusters[b]) }
 }
