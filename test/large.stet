@@ -18,7 +18,7 @@ data Stopped { step: Text, report: tasks.StopReport }
 
 fn check(
   step: Str,
-  is_right: concurrent fn() -> Bool fails preferences.Contradiction<Int> | preferences.Conflict<Int> | preferences.Overlap<Int> | preferences.InvalidWeight,
+  is_right: concurrent fn() -> Bool fails preferences.Contradiction<Int> | preferences.Conflict<Int> | preferences.Overlap<Int> | preferences.InvalidWeight | preferences.InvalidTolerance,
 ) {
   start = Clock.monotonic()
   limits = tasks.Limits { cpu: :total(time_limit) }
@@ -94,6 +94,25 @@ fn check_one_tie(size: Size, tiebreaker_size: Size) {
       "one tie, {name}: break_ties",
       () => tie.break_ties(tiebreaker).tied_groups().size == group_count,
     )
+  }
+}
+
+fn check_tolerances(size: Size) {
+  items = numbers(0, size)
+  check("close pairs: by_score_within", () => {
+    pairs = Ranking.by_score_within(items, item => item / 2 * 100 + item % 2, 1)
+    tiers = pairs.tiers()
+    tiers.size == size / 2 and tiers.all(tier => tier is [a, b] and pairs.ties(a, b))
+  })
+
+  // The scores are one long run. Only those that are close to all the others can be tied.
+  for tolerance in [0, 1, 100, size / 4, size * 3 / 4, size] {
+    check("a run, within {tolerance}: by_score_within", () => {
+      run = Ranking.by_score_within(items, item => item, tolerance)
+      run.best() == items.last_items(tolerance + 1)
+        and run.tiers().size == size.ceil_div(tolerance + 1)
+        and run.tied_groups().size == min(size, max(1, 2 * (size - tolerance) - 1))
+    })
   }
 }
 
@@ -220,6 +239,7 @@ fn main() {
   check_grid(distinct_count.isqrt())
   check_ties(tied_count)
   check_one_tie(tied_count, distinct_count)
+  check_tolerances(distinct_count)
   check_layers(layer_size)
   check_pairs_of_shapes(shape_size)
   check_pools(10_000, 50, 50)
