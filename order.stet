@@ -33,6 +33,11 @@ pub fn Order.chain(size: Size) -> Order {
 pub fn Order.staircase(heights: [Size]) -> Order {
   require every group, height in heights { height <= group }
 
+  claim result.size() == heights.size
+  claim every a: Int, b: Int {
+    result.beats(a, b) == (0 <= a < heights.size and 0 <= b < heights[a])
+  }
+
   Order { below: heights.map(height => BitSet.new().complement(height)) }
 }
 

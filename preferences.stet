@@ -13,7 +13,7 @@ import ./circles {
   circle_through, is_weakest_of_circle, no_circle_remains, no_weaker_than, same_are_set_aside,
   set_aside, standing_among, without_weak_ties,
 }
-import ./closeness { count_led, level_ties }
+import ./closeness { are_alike, count_led, is_close, level_ties }
 import ./conflict
 import ./differences { count_differences, differences, differs }
 import ./finding { is_listed, is_strongest_first }
@@ -153,13 +153,52 @@ pub fn Ranking.by_score<T: Key + Copy + Owned, S: Ordered + Key + Copy + Owned>(
 // them. Then a tie wouldn't be transitive, so they're incomparable.
 pub fn Ranking.by_score_within(items: [T], score: fn(T) -> Int, tolerance: Int) -> Ranking<T>
     fails InvalidTolerance {
+  claim fails == (tolerance < 0)
+  claim if fails InvalidTolerance { tolerance: refused } { refused == tolerance }
+  claim if succeeds {
+    every item: T { result.has(item) == items.has(item) }
+  }
+
+  claim if succeeds {
+    every a in items {
+      every b in items { result.prefers(a, b) == (score(a) - score(b) > tolerance) }
+    }
+  }
+
+  claim if succeeds {
+    every a in items {
+      every b in items {
+        result.ties(a, b) == every c in items {
+          is_close(score(a), score(c), tolerance) == is_close(score(b), score(c), tolerance)
+        }
+      }
+    }
+  }
+
   if tolerance < 0 { fail InvalidTolerance { tolerance } }
 
-  Numbered { groups, values } = number_in_order(level_ties(score_each(items, score), tolerance))
-  Ranking {
-    groups,
-    order: Order.staircase(values.map(value => count_led(value, values, tolerance))),
+  scores = score_each(items, score)
+  prove every value in scores.values() {
+    any item in items { score(item) == value }
   }
+
+  prove every item in items { scores.values().has(score(item)) }
+  prove every a in items {
+    every b in items {
+      are_alike(scores[a], scores[b], scores.values(), tolerance) == every c in items {
+        is_close(score(a), score(c), tolerance) == is_close(score(b), score(c), tolerance)
+      }
+    }
+  }
+
+  leveled = level_ties(scores, tolerance)
+  Numbered { groups, values } = number_in_order(leveled)
+  prove every a in items {
+    every b in items { (groups[a] == groups[b]) == (leveled[a] == leveled[b]) }
+  }
+
+  heights = values.map(value => count_led(value, values, tolerance))
+  Ranking { groups, order: Order.staircase(heights) }
 }
 
 // Scores each distinct item once, in the order in which they're first met.

@@ -186,3 +186,8 @@ pub fn score_by(items: [Int], scores: Map<Int, Int>) -> Ranking<Int> {
 pub fn score_by_text(items: [Int], scores: Map<Int, Text>) -> Ranking<Int> {
   Ranking<Int>.by_score(items, item => copy (scores.get(item) else ""))
 }
+
+// The same for Int scores with a tolerance.
+pub fn score_within(items: [Int], scores: Map<Int, Int>, tolerance: Int) -> Ranking<Int> {
+  Ranking.by_score_within(items, item => scores.get(item) else 0, tolerance)
+}
