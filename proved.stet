@@ -1,6 +1,7 @@
 // Laws that hold of every ranking, however it was made. This file is only here for its proofs.
 
 import ./chains { is_circle }
+import ./closeness { is_close }
 import ./preferences {
   Pool, Ranking, Statement, Vote, includes_what_follows, reconciled_are_held, remaining_are_found,
   reordered_is_included, unanimous_is_held,
@@ -169,6 +170,79 @@ pub proof fn pools_ignore_order(
 
   reordered_is_included(pool, votes, other, reordered)
   reordered_is_included(other, reordered, pool, votes)
+}
+
+// Neither the order of the items nor a repeat changes a verdict.
+pub proof fn tolerances_ignore_order(
+  items: [Int],
+  reordered: [Int],
+  scores: Map<Int, Int>,
+  tolerance: Int,
+) {
+  require every item: Int { items.has(item) == reordered.has(item) }
+
+  claim if score_within(items, scores, tolerance) returns first
+      and score_within(reordered, scores, tolerance) returns second {
+    every a: Int, b: Int { first.compare(a, b) == second.compare(a, b) }
+  }
+
+  if score_within(items, scores, tolerance) returns first
+      and score_within(reordered, scores, tolerance) returns second {
+    prove every item: Int { first.has(item) == second.has(item) }
+    prove every a in items {
+      every b in items { first.prefers(a, b) == second.prefers(a, b) }
+    }
+
+    tolerances_keep_every_possible_tie(items, scores, tolerance, second)
+    tolerances_keep_every_possible_tie(reordered, scores, tolerance, first)
+    prove every a in items {
+      every b in items { first.ties(a, b) == second.ties(a, b) }
+    }
+  }
+}
+
+pub proof fn tolerance_of_zero_changes_nothing(items: [Int], scores: Map<Int, Int>) {
+  claim if score_within(items, scores, 0) returns ranking {
+    every a: Int, b: Int {
+      ranking.compare(a, b) == score_by(items, scores).compare(a, b)
+    }
+  }
+}
+
+// A tolerance never puts a lower score first, separates equal scores or ties distant ones.
+pub proof fn tolerances_respect_scores(
+  items: [Int],
+  scores: Map<Int, Int>,
+  tolerance: Int,
+  a: Int,
+  b: Int,
+) {
+  require items.has(a), items.has(b), scores.has(a), scores.has(b)
+
+  claim if score_within(items, scores, tolerance) returns ranking {
+    (if ranking.prefers(a, b) { scores[a] > scores[b] })
+      and (if scores[a] == scores[b] { ranking.ties(a, b) })
+      and (if ranking.ties(a, b) { is_close(scores[a], scores[b], tolerance) })
+  }
+}
+
+// No tie is given up that could be kept: no `other` ranking with the same preferences has it. So
+// if some ranking could tie every close pair, this one does.
+pub proof fn tolerances_keep_every_possible_tie(
+  items: [Int],
+  scores: Map<Int, Int>,
+  tolerance: Int,
+  other: Ranking<Int>,
+) {
+  claim if score_within(items, scores, tolerance) returns ranking and every a in items {
+    every b in items { other.prefers(a, b) == ranking.prefers(a, b) }
+  } {
+    every a in items {
+      every b in items {
+        if other.ties(a, b) { ranking.ties(a, b) }
+      }
+    }
+  }
 }
 
 // A function that takes a closure is only proved for the closures that it's given. This one can
