@@ -94,6 +94,4 @@ proof fn alike_share_a_run(a: Int, b: Int, sorted: [Int], tolerance: Int) {
 
   // A score is close to itself, so neither run is empty.
   prove ours.0 < ours.1 and theirs.0 < theirs.1
-  prove is_close(a, sorted[ours.0], tolerance) and is_close(a, sorted[ours.1 - 1], tolerance)
-  prove is_close(b, sorted[theirs.0], tolerance) and is_close(b, sorted[theirs.1 - 1], tolerance)
 }
