@@ -30,6 +30,7 @@ Rankings are values, and no call changes one. To add a statement, merge with a r
 |-|-|
 | `Ranking.of(statements, items)` | A statement is `:better(a, b)` or `:tied(a, b)`. `items` is optional, and adds items that no statement mentions. Statements that can't all be true fail with a `Contradiction`, whose `circle` lists those responsible. |
 | `Ranking.by_score(items, score)` | Higher scores are better, and equal ones tie. A score can be an integer, a text or a tuple, but not a float. |
+| `Ranking.by_score_within(items, score, tolerance)` | Ranks by Int scores, where a lead of the tolerance or less doesn't count, as [Close scores](#close-scores) says. A negative tolerance fails with an `InvalidTolerance`, which has that `tolerance`. |
 | `a.filter(keep)` | Keeps some of the items, and all that's known about them. |
 
 | To combine two | |
@@ -79,6 +80,29 @@ fn main() {
 }
 ```
 `a.break_ties(b).break_ties(c)` may differ from `a.break_ties(b.break_ties(c))`, in which c only settles the ties of b. They're equal when all three have the same items, and b and c have no gaps.
+
+## Close scores
+Measured scores are noisy, so `Ranking.by_score_within` takes a *tolerance* of 0 or more. Two scores are *close* if they differ by the tolerance or less.
+- One item is preferred to another exactly when its score leads by more than the tolerance.
+- Items with close scores are tied, unless a third item's score is close to just one of the two. Then they're incomparable.
+
+With the tolerance 0, that's the same as `by_score`. Scores can be negative, and any distance apart. Each distinct item is scored once, and the order of the items never changes a verdict.
+
+```stet
+import local/preferences { Ranking }
+
+fn main() {
+  minutes = Map<Text, Int>.of_pairs([("air", 601), ("book", 600), ("cube", 540)])
+  prices = Map<Text, Int>.of_pairs([("air", 1200), ("book", 900), ("cube", 700)])
+  by_battery = Ranking<Text>.by_score_within(minutes.keys(), laptop => minutes[laptop], 5)
+  by_price = Ranking<Text>.by_score(prices.keys(), laptop => -prices[laptop])
+
+  Console.print("{by_battery.tiers()}")  // [["air", "book"], ["cube"]]
+  Console.print("{by_battery.break_ties(by_price).tiers()}")  // [["book"], ["air"], ["cube"]]
+}
+```
+
+**Careful: in a run of close scores whose ends are far apart, many pairs are incomparable, and a tie-breaker can't settle those.** If cube had 595 minutes, air would beat it, and book would be close to both. Tying book with either would make it beat cube or lose to air, so it's incomparable with both, and the price changes nothing. To let the price choose among the best items anyway, take `best = by_battery.best()`, and then `by_price.filter(laptop => best.has(laptop)).best()`.
 
 ## Pooling
 A `Pool` makes one ranking out of many, by how much support each view has, and says what it overruled and why. Disagreement is never refused.
@@ -131,7 +155,9 @@ The rule is this:
 `compare` takes constant time. Ties are cheap, since the cost goes by the number of *groups* of tied items: g groups take about g²/16 bytes, and most other calls take time in proportion to g². On one core, those calls took under a second for 10,000 untied items, up to 17 seconds for 40,000, and 2 seconds for three million items in 300 groups. These can cost more:
 - **`product`, `agreement` and `break_ties`** cost what their result's groups do. A product has a group for each pair of groups, and the other two have at most one for each pair that shares an item. So breaking the ties of three million items in 300 groups, by an unrelated score with 300 values, made 90,000 groups, and took 13 seconds and 1.2 GB.
 - **`distance`** takes time in proportion to g for each pair of groups that shares an item. For three million items and two unrelated scores, that was half a second with 300 groups each, and 5 seconds with 1,000. `==` doesn't have this cost.
-- **`merge`** takes time and memory for each statement. A ranking that didn't come from `of` or `merge` is merged, and quoted in a `Conflict`, by its fewest statements, and m incomparable items stacked above n others need m × n of those. Merging 5,000 above 5,000 took 4 seconds and 2 GB, and 10,000 above 10,000 took 18 seconds and 8.5 GB.
+- **`merge`** takes time and memory for each statement. A ranking that didn't come from `of` or `merge` is merged, and quoted in a `Conflict`, by its fewest statements, and m incomparable items stacked above n others need m × n of those. Merging 5,000 above 5,000 took 4 seconds and 2 GB, and 10,000 above 10,000 took 18 seconds and 8.5 GB. A long run of close scores needs many too: the scores 0 to 9,999 with the tolerance 3,333 need 17 million, and merging that ranking took 4 seconds and 1.7 GB.
+
+`by_score_within` makes at most one group for each distinct score. It took under 10 ms for 10,000 items, and 3.5 seconds for three million with 10,000 distinct scores.
 
 A pool's cost goes by pairs of *items*, tied or not. It takes time for every pair in each ranking, about 600 bytes for each pair that has a finding, and up to n²/4 bytes for n items in all. Each `circle_for` is a new search through the findings. These are for rankings in random orders, with weights of up to a billion and items that are texts of about 20 bytes, on one core:
 
@@ -153,6 +179,8 @@ The proofs are checked for rankings of Int items, and for Int and Text scores. T
 - Breaking ties never reverses or drops a strict preference, and never fills a gap. A tied group stays tied if the tie-breaker prefers none of its items to another.
 - Two tie-breakers that have just the ranking's items, and no gaps, can be grouped either way.
 - `by_score`, `filter`, `agreement`, `break_ties`, `stack_above` and `product` give exactly the items and verdicts that are described above. For `by_score` and `filter`, that's for a function whose answer depends only on the item.
+- So does `by_score_within`, for such a function. It's refused exactly when the tolerance is negative, and the refusal gives it. The order of the items never changes a verdict, and the tolerance 0 gives the verdicts of `by_score`.
+- A tolerance never prefers a lower score, separates equal scores or ties two that aren't close. It keeps every tie that any ranking with the same preferences could have.
 - A stack is refused exactly when the rankings share an item, and the refusal lists just those, each once.
 - `best` has exactly the items that nothing is preferred to, each once.
 - Each item is in exactly one tier, which is the earliest one that comes after everything that's preferred to it. Tied items share a tier, and no tier is empty.
@@ -184,4 +212,4 @@ These are tested on generated rankings of up to seven items, and the first two a
 - A pool's circle is a shortest one. A preference's passes no item twice, and a tie's passes no item or tie more than twice.
 - `overruled` lists no finding twice.
 
-Examples test the text of a refusal and of a pool's circle, items that are records, and that `by_score` scores each item once. That the other calls don't panic is only tested too. The tests compare each operation with a slow, plain model (tests/model.tests and tests/panel.tests), and test/large.stet runs most of them on 10,000 untied items, or up to 500,000 with ties, with a limit on each call's time. It also pools 10,000 rankings of 50 items, and 20 of 500.
+Examples test the text of a refusal and of a pool's circle, items that are records, and that `by_score` and `by_score_within` score each item once. That the other calls don't panic is only tested too. The tests compare each operation with a slow, plain model (tests/model.tests and tests/panel.tests), and test/large.stet runs most of them on 10,000 untied items, or up to 500,000 with ties, with a limit on each call's time. It also pools 10,000 rankings of 50 items, and 20 of 500.
