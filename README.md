@@ -173,43 +173,50 @@ A pool's cost goes by pairs of *items*, tied or not. It takes time for every pai
 `of` and `merge` panic beyond 2^30 items or statements, where a tie counts as two. So does a pool beyond that many findings, and `circle_for` beyond half as many.
 
 ## What's proved
-The proofs are checked for rankings of Int items, and for Int and Text scores. They cover the calls that return or are refused, and assume the claims of Stet's own libraries. The claims stand at the top of each function, proved.stet has the laws that relate several, and chains.stet says what "follows from" and "a circle" mean.
+The rules in this section and the next share these limits:
+- They're proved for Int items. Other items run the same code, and texts, tuples and records are tested.
+- They're proved for Int and Text scores. Tuple scores run the same code, but are neither proved nor tested.
+- They assume that a `score` or `keep` function gives the same answer whenever it's given the same item.
+- They say what a call returns, or why it's refused. They don't rule out a panic, or running out of memory (see [Size](#size)), and they trust the claims of Stet's own libraries.
+
+The claims stand at the top of each function, proved.stet has the laws that relate several calls, and chains.stet says what "follows from" and "a circle" mean. They prove that:
 - Every ranking is transitive, however it was made. A chain of ties is a tie, and a chain with a strict step is strict.
 - Two items are tied exactly when each is at least as good as the other, and incomparable exactly when neither is.
 - Breaking ties never reverses or drops a strict preference, and never fills a gap. A tied group stays tied if the tie-breaker prefers none of its items to another.
-- Two tie-breakers that have just the ranking's items, and no gaps, can be grouped either way.
-- `by_score`, `filter`, `agreement`, `break_ties`, `stack_above` and `product` give exactly the items and verdicts that are described above. For `by_score` and `filter`, that's for a function whose answer depends only on the item.
-- So does `by_score_within`, for such a function. It's refused exactly when the tolerance is negative, and the refusal gives it. The order of the items never changes a verdict, and the tolerance 0 gives the verdicts of `by_score`.
-- A tolerance never prefers a lower score, separates equal scores or ties two that aren't close. It keeps every tie that any ranking with the same preferences could have.
+- `a.break_ties(b).break_ties(c)` equals `a.break_ties(b.break_ties(c))` if all three have the same items, and b and c have no gaps.
+- `by_score`, `by_score_within`, `filter`, `agreement`, `break_ties`, `stack_above` and `product` give exactly the items and verdicts that are described above.
+- `by_score_within` is refused exactly when the tolerance is negative, and the refusal gives it. The order of the items never changes a verdict, and the tolerance 0 gives the verdicts of `by_score`.
+- With a tolerance, a lower score is never preferred, equal scores are always tied, and scores that aren't close are never tied. Close scores may be incomparable, but only where no ranking with the same preferences could tie them.
 - A stack is refused exactly when the rankings share an item, and the refusal lists just those, each once.
 - `best` has exactly the items that nothing is preferred to, each once.
-- Each item is in exactly one tier, which is the earliest one that comes after everything that's preferred to it. Tied items share a tier, and no tier is empty.
+- Each item is in exactly one tier: the first that's below every item that beats it. Tied items share a tier, and no tier is empty.
 - `tied_groups` has just the ranking's items, each once, and two share a group exactly when they're tied. No group is empty.
-- The fewest statements are true of the ranking and give the same ranking back, and none of them can be spared. `fewest_statements` never panics.
+- The fewest statements are true of the ranking and imply all of its preferences and ties, and none of them can be spared. `fewest_statements` never panics, given enough memory.
 - `distance` is the count that's described above. It's 0, and `==` is true, exactly when the rankings have the same items and verdicts.
 - A pool is refused exactly when a weight isn't from 1 to a billion, and the refusal names the first such vote.
 - A pool's tallies, its findings and the ones that it sets aside are exactly as the rule says. The findings that remain never contradict each other.
 
 ## What's checked on every call
-`of`, `merge` and a pool get their groups of tied items, and their circles, from searches in Stet's graph library that aren't proved. Each call checks what those return, and would panic if it were wrong. It's proved that a call which passes the checks keeps these rules, and only tested that the checks always pass.
+`of`, `merge` and a pool get their groups of tied items, and their circles, from searches in Stet's graph library that aren't proved. So each call checks the search's answer, and panics sooner than break one of these rules. It's proved that a call which passes its checks keeps the rules. That the checks always pass is only tested.
 - A ranking from `of` has just the items that were listed or mentioned, and holds every statement. It holds nothing that doesn't follow from them, so a gap is never reported as a tie or a preference.
 - A merge has just the items of both rankings, keeps every preference and tie of both, and adds only what follows.
 - `of` is refused only if no ranking could hold all of the statements, and `merge` only if none could keep both rankings.
 - A refusal's circle is real: it begins with a strict statement, each one leads to the next, and the last leads back to the first.
-- A `Contradiction` is made of the statements that were given. A `Conflict` is made of those that the two rankings are quoted by, and each step names the right source, which does hold that statement.
+- A `Contradiction` quotes only statements that were given.
+- A `Conflict` never blames a ranking for a statement that it doesn't hold. A ranking from `of`, or a merge of such rankings, is quoted only by statements that were given. A step's source is `:both` only if both rankings are quoted by that very statement.
 - A pool's result has just the items of its rankings. It holds the remaining findings, and nothing that doesn't follow from them.
 - `overruled` has exactly the findings that the result doesn't hold, strongest first. Each is a step of a real circle of findings in which no step is weaker.
-- The result holds every preference and tie that all the rankings hold. If some ranking could keep them all, the result is the least one that does, as their merge is.
-- The order of the rankings never changes a verdict.
-- `circle_for` is none exactly for what isn't an overruled finding. Its circle is real, is made of findings with their margins, and has that finding and no weaker one. A tie's circle has no preference that was set aside.
+- The result holds every preference and tie that all the rankings hold. If the rankings can all be merged, the result equals their merge.
+- The order of a pool's rankings never changes a verdict.
+- `circle_for` gives a circle for each overruled finding, and none for any other statement. The circle is real, is made of findings with their margins, and has that finding and no weaker one. A tie's circle has no preference that was set aside.
 
 ## What's only tested
 These are tested on generated rankings of up to seven items, and the first two also on rankings of 90 items, and on every way to give one statement or none for each pair of four items.
-- A circle has no statement to spare.
+- A refusal's circle has no statement to spare.
 - No other list that implies a ranking is shorter than its fewest statements.
 - A ranking that didn't come from `of` or `merge` is quoted by its fewest statements.
 - The order of the items in each list.
 - A pool's circle is a shortest one. A preference's passes no item twice, and a tie's passes no item or tie more than twice.
 - `overruled` lists no finding twice.
 
-Examples test the text of a refusal and of a pool's circle, items that are records, and that `by_score` and `by_score_within` score each item once. That the other calls don't panic is only tested too. The tests compare each operation with a slow, plain model (tests/model.tests and tests/panel.tests), and test/large.stet runs most of them on 10,000 untied items, or up to 500,000 with ties, with a limit on each call's time. It also pools 10,000 rankings of 50 items, and 20 of 500.
+Examples test the text of a refusal and of a pool's circle, items that are records, and that `by_score` and `by_score_within` score each item once. Except for `fewest_statements`, it's only tested that calls don't panic. The tests compare each operation with a slow, plain model (tests/model.tests and tests/panel.tests), and test/large.stet runs most of them on 10,000 untied items, or up to 500,000 with ties, with a limit on each call's time. It also pools 10,000 rankings of 50 items, and 20 of 500.
