@@ -18,3 +18,49 @@ README.md or NOTES.md names each of these, so none is counted as a bug. The like
 4. **Judges who each see a few items leave many best items.** 500 judges each ranked 10 of 1,000 items, by the item's number plus a noise below 200. The pool overruled 19,951 findings, and had 334 best items.
 5. **One preference outweighs any number of ties.** Pool a > b at the weight 1 with a ~ b at the weight a billion. The result is a > b, and nothing is listed as overruled. The owner has settled this rule.
 6. **A tie-breaker with gaps can block the next one.** Tie w, x, y and z, and break that by w > x and then by z > y > x > w. The best items are w and z, though the second tie-breaker puts w last. The owner has settled this rule too.
+
+## 2027-01-09, at 54c910a
+**One bug found: a pool of many items can take minutes.** No answer was wrong, and nothing panicked.
+
+### Bug: pooling 40,000 items takes over two minutes if the judges mostly agree
+**Input.** 40,000 judges each rank about 10 of 40,000 items, as when every entrant of a contest reviews ten others.
+
+```stet
+import local/preferences { Pool, Ranking }
+import random
+
+fn main() {
+  var rng = random.new(1)
+  judges = List.filled_by(40_000, _ => {
+    seen = List.filled_by(10, _ => rng.below(40_000))
+    Ranking<Int>.by_score(seen, item => item + rng.below(400))
+  })
+
+  Console.print("{Pool.of(judges).overruled().size}")
+}
+```
+
+**The right answer** is the same pool, in seconds. README.md says that a pool "takes time for every pair in each ranking". These have 1.8 million pairs, and its table gives 8 seconds for 12 million. NOTES.md takes some tens of thousands of groups as a size to support. The pooling ticket's own sizes are smaller, and weren't found to be slow.
+
+**What it did.** Built with `stet build`, it printed 43 after 135 seconds, and used 1 GB. With the score just `item`, so that nobody disagrees, and the same number of judges and pairs:
+
+| Items | `Pool.of` | `Ranking.of` on all the judges' fewest statements, which gave an equal ranking |
+|-|-|-|
+| 5,000 | 0.7 s | 0.05 s |
+| 10,000 | 2 s | 0.05 s |
+| 20,000 | 13 s | 0.07 s |
+| 40,000 | 70 s | 0.09 s |
+
+Judges who rank at random took 18 seconds for 40,000 items. A million judges who agree, and each see one pair of those, took 74 seconds. Weights of up to 1,000 made no difference.
+
+### What was tried
+This review looked where the one above didn't, again from a separate program that imports the package.
+- 14,775 random products, some of rankings by tuple scores, against an independent model. Their results went on through 4,925 each of `agreement`, `break_ties`, `stack_above`, `distance`, `merge` and pools, with 1,725 refusals and 10,408 circles of pools. Nothing differed.
+- Items that are `()`, Bools, u8s, and ranged or distinct Ints. Scores that are Bools, Durations and Moments. A `score` or `keep` whose answer changes with each call, a ranking as a constant, one read by four tasks at once, and the text of refusals of records and pairs. The importing program also passed `stet release`.
+- Times for pools of many small rankings, rankings built a step at a time, a million items with keys that might hash alike, every pair of 4,000 items stated in three orders, and arguments swapped.
+
+### For the owner to decide
+These follow from what README.md or NOTES.md says, so none is counted as a bug. The six above still stand.
+1. **Stacking one item at a time takes minutes from the top down, and a second from the bottom up.** `ranking = ranking.stack_above(next)` for 10,000 single items took 183 seconds. Building the same stack by `next.stack_above(ranking)` took 1.2 seconds. Each call is within README.md's g², but nothing tells a user which way to go.
+2. **Explaining all that a pool overruled takes minutes.** 20 random rankings of 500 items had 65,848 overruled findings, and a `circle_for` of each took 123 seconds in all. README.md says that each is a new search.
+3. **A tie that nobody disputes can be lost to a circle elsewhere.** Pool a > b, b > c, c ~ a and a ~ d. The only view of d is that it ties with a, yet that's overruled, and d ends incomparable with everything. Its circle just goes out and back, by a ~ d and d ~ a. The owner has settled this rule.
