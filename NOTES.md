@@ -1,9 +1,7 @@
 # Notes
 
 ## Open questions about the spec
-**What should close scores be when they can't all be tied?** The ticket for ranking with a tolerance ties any two scores that differ by the tolerance or less. With a 10, b 7, c 4 and the tolerance 3, that gives a ~ b and b ~ c, but a > c, which breaks rule 1. Rules 1 and 12 are kept, so a > c, and b is *incomparable* with both. A tie is given up only where those two rules forbid it: when some third score is within the tolerance of just one of the pair.
-
-The price is that a tie-breaker gets no say on such a pair (rule 3), and that's common when many scores are close together. The other ways are to tie a whole run of close scores, which breaks rule 12, or to refuse such scores. Is the gap what's wanted?
+None.
 
 ## Rules that must always hold
 1. Every ranking is transitive: if I like a at least as much as b, and b at least as much as c, then I like a at least as much as c, and strictly so if either step was strict.
@@ -32,6 +30,7 @@ The price is that a tie-breaker gets no say on such a pair (rule 3), and that's 
 - A pair's *finding* is the preference that has more weight than its reverse, by that *margin*, however much weight ties them. If the two have equal weight and more than that ties them, it's a tie, by the excess. Implied verdicts count, and a ranking with no view abstains. A smaller margin is *weaker*, and at equal margins a tie is weaker than a preference.
 - A preference is set aside if it's a step of a circle of findings with no weaker step, even if the others are set aside too. So is a tie, but its circle can't use a preference that was set aside, and may pass an item or a tie twice. The result holds the remaining findings and what follows. A finding is *overruled* only if the result doesn't hold it.
 - A tolerance is a whole number, and scores can be any distance apart. With 0, the result equals the ranking by score. A negative one is refused, even with no items, and the refusal gives it.
+- Two scores are *close* if they differ by the tolerance or less. Items with close scores are tied if they're close to just the same items. Otherwise they can't be tied without breaking rule 1 or 12, so they're incomparable, and a tie-breaker doesn't fill that gap.
 
 ## Other rules
 - Lists of items come in the order in which the ranking first met them.
@@ -40,5 +39,4 @@ The price is that a tie-breaker gets no say on such a pair (rule 3), and that's 
 - A circle begins with a strict statement, and each statement ends at the item that the next begins with, so a tie may be quoted the other way round.
 - A pool's overruled findings that are equally strong come in no promised order, and an overruled tie names first the item that was met first.
 - The circle for an overruled finding is a shortest one, and a preference's circle begins with that preference.
-- Two scores are *close* if they differ by the tolerance or less. Items with close scores are tied if they're close to just the same items, and otherwise incomparable (see the open question).
 - No item is scored if the tolerance is refused.
