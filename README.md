@@ -219,4 +219,4 @@ These are tested on generated rankings of up to seven items, and the first two a
 - A pool's circle is a shortest one. A preference's passes no item twice, and a tie's passes no item or tie more than twice.
 - `overruled` lists no finding twice.
 
-Examples test the text of a refusal and of a pool's circle, items that are records, and that `by_score` and `by_score_within` score each item once. Except for `fewest_statements`, it's only tested that calls don't panic. The tests compare each operation with a slow, plain model (tests/model.tests and tests/panel.tests), and test/large.stet runs most of them on 10,000 untied items, or up to 500,000 with ties, with a limit on each call's time. It also pools 10,000 rankings of 50 items, and 20 of 500.
+Examples test the text of a refusal and of a pool's circle, items that are records, and that `by_score` and `by_score_within` score each item once. Except for `fewest_statements`, it's only tested that calls don't panic. The tests compare each operation with a slow, plain model (tests/model.tests and tests/panel.tests), and test/large.stet runs most of them on 10,000 untied items, or up to 500,000 with ties, with a limit on each call's time. test/pools.stet pools 10,000 rankings of 50 items, and 20 of 500.

@@ -1,36 +1,13 @@
 // Runs each operation on large rankings of several shapes, checks the answers and the times, and
 // prints the times.
 
-import preferences { Finding, Pool, Ranking, Statement, Vote }
-import random
-import tasks
+import preferences { Ranking, Statement }
+import ./timing { check, numbers }
 
 const distinct_count = 10_000
 const tied_count = 500_000
 const layer_size = 1_000
 const shape_size = 100_000
-
-// This is over ten times what the slowest check needs.
-const time_limit = 10s
-
-data WrongAnswer { step: Text }
-data Stopped { step: Text, report: tasks.StopReport }
-
-fn check(
-  step: Str,
-  is_right: concurrent fn() -> Bool fails preferences.Contradiction<Int> | preferences.Conflict<Int> | preferences.Overlap<Int> | preferences.InvalidWeight | preferences.InvalidTolerance,
-) {
-  start = Clock.monotonic()
-  limits = tasks.Limits { cpu: :total(time_limit) }
-  was_right = tasks.isolated(limits, () => is_right()) catch tasks.StopReport(report) {
-    fail Stopped { step, report }
-  }
-
-  if not was_right { fail WrongAnswer { step } }
-  Console.print("{step.pad_end(44)} {(Clock.monotonic() - start).ms()} ms")
-}
-
-fn numbers(from: Size, count: Size) -> List<Int> { List.filled_by(count, at => from + at) }
 
 fn check_chain(size: Size) {
   links: List<Statement<Int>> = numbers(1, size - 1).map(item => :better(item, item - 1))
@@ -170,70 +147,6 @@ fn check_pairs_of_shapes(size: Size) {
   }
 }
 
-// Each judge scores `size` of the items at random, and fewer `levels` make more ties. Weights of up
-// to a billion give nearly every finding a margin of its own.
-fn drawn_votes(
-  count: Size,
-  size: Size,
-  item_count: Size,
-  levels: Size,
-  most_weight: Size,
-) -> List<Vote<Int>> {
-  var rng = random.new(1), items = numbers(0, item_count)
-  List.filled_by(count, _ => {
-    rng.shuffle(edit items)
-    ranking = Ranking.by_score(items[..size], _ => rng.below(levels))
-    Vote { ranking, weight: 1 + rng.below(most_weight) }
-  })
-}
-
-fn is_turned_round(step: Finding<Int>, tie: Finding<Int>) -> Bool {
-  tie.statement is :tied(a, b) and step == Finding { statement: :tied(b, a), margin: tie.margin }
-}
-
-// Pools the votes, lists the overruled findings, and explains the first and the last of those.
-fn check_pool(step: Str, votes: [Vote<Int>]) {
-  check("pool: {step}", () => {
-    pool = Pool.of_weighted(votes)
-    overruled = pool.overruled()
-    votes.all(vote => vote.ranking.items().all(item => pool.ranking.has(item)))
-      and (overruled.first_items(1) + overruled.last_items(1)).all(weakest => {
-        pool.circle_for(weakest.statement) is some(circle)
-          and circle.steps.any(each => each == weakest or is_turned_round(each, weakest))
-          and circle.steps.all(each => each.margin >= weakest.margin)
-      })
-  })
-}
-
-fn check_pools(count: Size, size: Size, item_count: Size) {
-  for levels in [1, 3, 1_000_000] {
-    for most_weight in [1, 1_000_000_000] {
-      check_pool(
-        "{count} of {size} in {item_count}, {levels} levels, weights to {most_weight}",
-        drawn_votes(count, size, item_count, levels, most_weight),
-      )
-    }
-  }
-}
-
-// Each judge sees one pair, so every finding can have a margin of its own, whatever its kind.
-fn check_pool_of_duels(size: Size) {
-  var rng = random.new(1), votes = List<Vote<Int>>()
-  for a in 0..size {
-    for b in 0..a {
-      said: Statement<Int> = match rng.below(3) {
-        0 => :better(a, b)
-        1 => :better(b, a)
-        else => :tied(a, b)
-      }
-
-      votes.push(Vote { ranking: Ranking.of([said]), weight: 1 + rng.below(1_000_000_000) })
-    }
-  }
-
-  check_pool("a duel for each pair of {size}", votes)
-}
-
 fn main() {
   check_chain(distinct_count)
   check_grid(distinct_count.isqrt())
@@ -242,9 +155,4 @@ fn main() {
   check_tolerances(distinct_count)
   check_layers(layer_size)
   check_pairs_of_shapes(shape_size)
-  check_pools(10_000, 50, 50)
-  check_pools(20, 500, 500)
-  check_pools(20, 500, 1_000)
-  check_pools(2_500, 5, 5_000)
-  check_pool_of_duels(500)
 }

@@ -1,0 +1,26 @@
+// What the scripts share, to check a call's answer and its time.
+
+import preferences
+import tasks
+
+// This is over ten times what the slowest check needs.
+const time_limit = 10s
+
+pub data WrongAnswer { step: Text }
+pub data Stopped { step: Text, report: tasks.StopReport }
+
+pub fn check(
+  step: Str,
+  is_right: concurrent fn() -> Bool fails preferences.Contradiction<Int> | preferences.Conflict<Int> | preferences.Overlap<Int> | preferences.InvalidWeight | preferences.InvalidTolerance,
+) {
+  start = Clock.monotonic()
+  limits = tasks.Limits { cpu: :total(time_limit) }
+  was_right = tasks.isolated(limits, () => is_right()) catch tasks.StopReport(report) {
+    fail Stopped { step, report }
+  }
+
+  if not was_right { fail WrongAnswer { step } }
+  Console.print("{step.pad_end(44)} {(Clock.monotonic() - start).ms()} ms")
+}
+
+pub fn numbers(from: Size, count: Size) -> List<Int> { List.filled_by(count, at => from + at) }
