@@ -68,10 +68,53 @@ fn check_pool_of_duels(size: Size) {
   check_pool("a duel for each pair of {size}", votes)
 }
 
+const entrant_count = 40_000
+
+// Each entrant of a contest ranks about ten of the entries. `score` is given an entry, and a large
+// number that's as good as random.
+fn contest(score: fn(Int, Int) -> Int) -> List<Ranking<Int>> {
+  var drawn = 1
+  List.filled_by(entrant_count, _ => {
+    var scores = Map<Int, Int>()
+    for _ in 0..10 {
+      drawn = drawn * 48_271 % 2_147_483_647
+      entry = drawn % entrant_count
+      if not scores.has(entry) { scores[entry] = score(entry, drawn / entrant_count) }
+    }
+
+    Ranking.by_score(scores.keys(), entry => scores[entry])
+  })
+}
+
+fn has_sizes(pool: Pool<Int>, items: Size, overruled: Size, best: Size) -> Bool {
+  (pool.ranking.size(), pool.overruled().size, pool.ranking.best().size) == (items, overruled, best)
+}
+
+fn check_contests() {
+  noisy = contest((entry, noise) => entry + noise % 400)
+  check("contest: noisy judges", () => has_sizes(Pool.of(noisy), 39_998, 14, 495))
+
+  exact = contest((entry, _) => entry)
+  merged = Ranking.of(exact.flat_map(ranking => ranking.fewest_statements()))
+  check("contest: nobody disagrees", () => {
+    pool = Pool.of(exact)
+    has_sizes(pool, 39_998, 0, 508) and pool.ranking == merged
+  })
+
+  dissent: Statement<Int> = :better(100, 39_900)
+  votes =
+    exact.map(ranking => Vote { ranking, weight: 2 }) + [Vote { ranking: Ranking.of([dissent]) }]
+  check("contest: one dissenter is outvoted", () => {
+    pool = Pool.of_weighted(votes)
+    pool.overruled() == [Finding { statement: dissent, margin: 1 }] and pool.ranking == merged
+  })
+}
+
 fn main() {
   check_pools(10_000, 50, 50)
   check_pools(20, 500, 500)
   check_pools(20, 500, 1_000)
   check_pools(2_500, 5, 5_000)
   check_pool_of_duels(500)
+  check_contests()
 }
