@@ -110,11 +110,31 @@ fn check_contests() {
   })
 }
 
+// A pool's time goes by its pairs, however far its judges agree, tie and differ in weight, and
+// whether a circle through nearly every item is closed by the strongest finding or the weakest.
+fn check_drawn_contests() {
+  var rng = random.new(1)
+  dissent = Ranking<Int>.of([:better(100, entrant_count - 100)])
+  for (spread, levels) in [(1, entrant_count), (1, 1_000), (400, 1_000), (50_000, entrant_count)] {
+    rankings = contest((entry, noise) => (entry + noise % spread) * levels / entrant_count)
+    for most_weight in [1, 1_000_000_000] {
+      votes = rankings.map(ranking => Vote { ranking, weight: 1 + rng.below(most_weight) })
+      for weight in Set.of([1, most_weight]) {
+        check_pool(
+          "a contest, noise {spread}, {levels} levels, weights to {most_weight}, dissent {weight}",
+          votes + [Vote { ranking: dissent, weight }],
+        )
+      }
+    }
+  }
+}
+
 fn main() {
   check_pools(10_000, 50, 50)
   check_pools(20, 500, 500)
   check_pools(20, 500, 1_000)
   check_pools(2_500, 5, 5_000)
   check_pool_of_duels(500)
+  check_drawn_contests()
   check_contests()
 }
