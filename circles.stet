@@ -7,7 +7,7 @@ import ./chains {
   is_circle, is_circle_of, is_step_of_circle, on_circle_either_way, on_circle_with_more, was_said,
 }
 import ./finding { Finding, is_listed, is_strongest_first }
-import ./reach { Reach }
+import ./reach { weakest_of_circles }
 import ./statement { Statement }
 
 // Preferences are set aside first, since a tie's circle can't use one that was.
@@ -61,35 +61,18 @@ pub fn set_aside<T: Key + Copy + Owned>(
       == if kind == :preferences { standing_among(findings) } else { without_weak_ties(findings) }
   }
 
-  var reach = Reach.new(items), added = 0, kept = List<Finding<T>>()
-  for at, finding in findings {
-    invariant added <= findings.size
-      and reach.added == findings[..added].map(each => each.statement)
-    invariant if is_sorted and added > 0 and at < findings.size {
-      not findings[added - 1].is_weaker_than(findings[at])
-    }
+  if not findings.any(finding => kind.covers(finding)) { return copy findings }
 
+  weakest = weakest_of_circles(findings, items)
+  var kept = List<Finding<T>>()
+  for at, finding in findings {
     invariant if is_sorted {
       kept == findings[..at].filter(
         each => not (kind.covers(each) and is_weakest_of_circle(each, findings))
       )
     }
 
-    if kind.covers(finding) {
-      while added < findings.size and findings[added].strength() >= finding.strength() {
-        invariant added <= findings.size
-          and reach.added == findings[..added].map(each => each.statement)
-        invariant if is_sorted and added > 0 { not findings[added - 1].is_weaker_than(finding) }
-
-        reach.add(findings[added].statement)
-        added += 1
-      }
-
-      proof if is_sorted { no_weaker_come_first(findings, at, added) }
-      if reach.is_on_circle(finding.statement) { continue }
-    }
-
-    kept.push(finding)
+    if not (kind.covers(finding) and weakest.has(at)) { kept.push(finding) }
   }
 
   kept

@@ -1,154 +1,107 @@
-// Keeps track of which statements are on a circle, while they're added one at a time.
+// Finds the findings that are a step of a circle in which no step is weaker.
 //
-// A pool asks that after each of its findings, so a new search each time would be far too slow.
-
-part proofs/reach
+// Think of adding the findings in rounds, strongest first. Those wanted are on a circle by the end
+// of their own round. A search after each round would be far too slow, so there's one after the
+// middle round. It shows which links matter to the earlier rounds and which to the later, and none
+// matters to both. So each link is in one search for each time that the rounds can be halved.
 
 import bitset { BitSet }
-import ./chains {
-  implies, implies_across, implies_is_transitive, implies_itself, implies_strictly,
-  implies_with_one_more, is_step_of_circle, on_circle_if_it_leads_back, one_way_is_strict,
-}
-import ./statement { Statement }
+import ./components { leaders_of }
+import ./finding { Finding }
+import ./link { Link }
 
-// Which nodes lead to which. below[a] has each node that a leads to, and above[a] each that leads
-// to a. Every node leads to itself.
-type Links { below: List<BitSet>, above: List<BitSet> }
-  claim @below.size == @above.size
-  claim every a: Int, b: Int { holds_pair(@below, a, b) == holds_pair(@above, b, a) }
-  claim every a in 0..@below.size { holds_pair(@below, a, a) }
-  claim every a: Int, b: Int, c: Int {
-    if holds_pair(@below, a, b) and holds_pair(@below, b, c) { holds_pair(@below, a, c) }
+// Returns the positions of those findings. They have to come strongest first, and be about these
+// items.
+pub fn weakest_of_circles<T: Key + Copy + Owned>(findings: [Finding<T>], items: Set<T>) -> BitSet {
+  links = links_of(findings, items)
+  var found = BitSet.new()
+  if links.last() is some(last) { add_circled(edit found, links, items.size, 0, last.round) }
+  found
+}
+
+// An item's node is its position in `items`, and a link's id is its finding's position.
+fn links_of<T: Key + Copy + Owned>(findings: [Finding<T>], items: Set<T>) -> List<Link> {
+  var links = List<Link>(), round = u32(0)
+  for at, finding in findings {
+    if at > 0 and finding.strength() < findings[at - 1].strength() { round += 1 }
+    (from, to) =
+      (node_of(finding.statement.left(), items), node_of(finding.statement.right(), items))
+    link = Link { from, to, is_strict: finding.is_preference(), round, id: u32(at) }
+    links.push(link)
+    if not link.is_strict { links.push(Link { ..link, from: to, to: from }) }
   }
 
-spec fn holds_pair(sets: [BitSet], a: Int, b: Int) -> Bool { 0 <= a < sets.size and sets[a].has(b) }
-
-fn Links.new(size: Size) -> Links {
-  claim result.below.size == size
-  claim every a: Int, b: Int { holds_pair(result.below, a, b) == (0 <= a < size and a == b) }
-
-  alone = List.filled_by(size, node => BitSet.of([node]))
-  Links { below: alone, above: alone }
+  links
 }
 
-fn Links.leads(self, a: Size, b: Size) -> Bool { @below[a].has(b) }
+fn node_of<T: Key + Copy + Owned>(item: T, items: Set<T>) -> u32 {
+  u32(items.position(item) else panic("findings are about the given items"))
+}
 
-// Makes all that leads to `from` lead to all that `to` leads to.
-fn Links.add(edit self, from: Size, to: Size) {
-  require from < @below.size, to < @below.size
+// Adds the id of each link, from round `first` on, that's on a circle by the end of its own round.
+// No link may be later than `last`.
+fn add_circled(
+  edit found: BitSet,
+  take links: List<Link>,
+  node_count: Size,
+  first: Int,
+  last: Int,
+) {
+  if not links.any(link => link.round >= first) { return }
 
-  claim @below.size == old @below.size
-  claim every a: Int, b: Int {
-    holds_pair(@below, a, b)
-      == (holds_pair(old @below, a, b)
-        or (holds_pair(old @below, a, from) and holds_pair(old @below, to, b)))
+  // A search takes time for every node, so those that have no links left are dropped.
+  if node_count > 2 * links.size {
+    nodes = Set.of(links.map(link => link.from) + links.map(link => link.to))
+    renumbered = links.map(link => Link {
+      ..link,
+      from: node_of(link.from, nodes),
+      to: node_of(link.to, nodes),
+    })
+
+    return add_circled(edit found, renumbered, nodes.size, first, last)
   }
 
-  if @leads(from, to) { return }
-
-  // Only the sets that gain a node are touched, which limits the work of all the calls together.
-  sources = difference(@above[from], @above[to])
-  targets = difference(@below[to], @below[from])
-  add_to_each(edit @below, sources, targets)
-  add_to_each(edit @above, targets, sources)
-}
-
-// Whether the node leads to one of these that leads back to it.
-fn Links.goes_round_by(self, node: Size, stops: BitSet) -> Bool {
-  claim result == any stop: Int {
-    stops.has(stop) and holds_pair(@below, node, stop) and holds_pair(@below, stop, node)
-  }
-
-  var reached = copy stops
-  reached.retain_all(@below[node])
-  reached.has_any(@above[node])
-}
-
-fn difference(take kept: BitSet, dropped: BitSet) -> BitSet {
-  kept.remove_all(dropped)
-  kept
-}
-
-fn add_to_each(edit sets: List<BitSet>, chosen: BitSet, more: BitSet) {
-  claim sets.size == old sets.size
-  claim every a in 0..sets.size {
-    every b: Int {
-      sets[a].has(b) == ((old sets)[a].has(b) or (chosen.has(a) and more.has(b)))
+  middle = (first + last) / 2
+  tangles = Tangles.of(node_count, links, middle)
+  var earlier = List<Link>(), later = List<Link>()
+  for link in take links {
+    if not tangles.encircle(link) {
+      later.push(tangles.shrink(link))
+    } else if link.round < middle {
+      earlier.push(link)
+    } else {
+      found.add(link.id)
     }
   }
 
-  // Adding a whole set takes time for every node that there is, however few it has.
-  (listed, nodes) = (chosen.list(), more.list())
-  is_sparse = nodes.size <= sets.size / 64
-  for done, at in listed {
-    invariant every a in 0..sets.size {
-      every b: Int {
-        sets[a].has(b) == ((old sets)[a].has(b) or (listed[..done].has(a) and more.has(b)))
-      }
-    }
-
-    if is_sparse { add_one_by_one(edit sets[at], nodes) } else { sets[at].add_all(more) }
-  }
+  add_circled(edit found, earlier, node_count, first, middle - 1)
+  add_circled(edit found, later, node_count, middle + 1, last)
 }
 
-fn add_one_by_one(edit set: BitSet, nodes: [Size]) {
-  claim every b: Int {
-    set.has(b) == ((old set).has(b) or nodes.any(node => node == b))
-  }
+// The sets of nodes that lead to each other by the end of some round. Each has a leader, which is
+// in `circled` if the set has a strict link, and so isn't just tied.
+data Tangles { leaders: List<u32>, circled: BitSet }
 
-  for node in nodes { set.add(node) }
-}
-
-pub type Reach<T: Key + Copy + Owned> {
-  // An item's node is its position here.
-  items: Set<T>,
-  links: Links,
-  // Nodes that lead to each other are either all on a circle, or just tied. This has at least one
-  // node of each such set that's on a circle, and none of the others.
-  circled: BitSet,
-  pub readonly added: ProofOnly<List<Statement<T>>> = proof_only([]),
-}
-  claim are_links_of(@links, @items, @added) and marks_circles(@circled, @items, @added)
-
-pub fn Reach.new(items: Set<T>) -> Reach<T> {
-  claim result.added.size == 0
-
-  proof nothing_follows_from_nothing(List<Statement<T>>())
-  Reach { items, links: Links.new(items.size), circled: BitSet.new() }
-}
-
-fn Reach.node_of(self, item: T) -> Size {
-  @items.position(item) else panic("statements are about the given items")
-}
-
-pub fn Reach.add(edit self, said: Statement<T>) {
-  claim @added == old @added + [said]
-
-  (left, right) = (@node_of(said.left()), @node_of(said.right()))
-  (leads_down, leads_back) = (@links.leads(left, right), @links.leads(right, left))
-  @links.add(left, right)
-  match said {
-    :better(_, _) => if leads_back { @circled.add(left) }
-    :tied(_, _) => {
-      @links.add(right, left)
-
-      // A chain that only leads one way has a preference in it.
-      if leads_down != leads_back { @circled.add(left) }
+fn Tangles.of(node_count: Size, links: [Link], round: Int) -> Tangles {
+  leaders = leaders_of(node_count, links, round)
+  var circled = BitSet.new()
+  for link in links {
+    if link.round <= round and link.is_strict and leaders[link.from] == leaders[link.to] {
+      circled.add(leaders[link.from])
     }
   }
 
-  proof links_with_one_more(old @links, @links, @items, @added, said, left, right)
-  proof marks_with_one_more(old @circled, @circled, @items, @added, said, left)
-  @added = proof_only(@added + [said])
+  Tangles { leaders, circled }
 }
 
-// Whether a statement that was added is a step of a circle of those, which may pass an item twice.
-pub fn Reach.is_on_circle(self, said: Statement<T>) -> Bool {
-  claim if @added.has(said) { result == is_step_of_circle(said, @added) }
+// Whether both ends of the link are on one circle.
+fn Tangles.encircle(self, link: Link) -> Bool {
+  @leaders[link.from] == @leaders[link.to] and @circled.has(@leaders[link.from])
+}
 
-  proof if @added.has(said) { on_circle_by_marks(@circled, @items, @added, said) }
-  match said {
-    :better(left, right) => @links.leads(@node_of(right), @node_of(left))
-    :tied(left, _) => @links.goes_round_by(@node_of(left), @circled)
-  }
+// Returns what the link becomes when each tangle is shrunk to its leader. One that leaves a circle
+// could go round that first, so it counts as strict.
+fn Tangles.shrink(self, link: Link) -> Link {
+  (from, to) = (@leaders[link.from], @leaders[link.to])
+  Link { ..link, from, to, is_strict: link.is_strict or @circled.has(from) }
 }

@@ -1,24 +1,32 @@
+import ./statement { Statement }
+
 type Item = Int where 0 <= it <= 5
-type Statements = List<Statement<Item>> where it.size <= 16
+type Margin = Int where 1 <= it <= 8
+data Drawn { statement: Statement<Item>, margin: Margin }
+type Findings = List<Drawn> where it.size <= 16
 
-fn reach_of(statements: [Statement<Item>]) -> Reach<Item> {
-  var reach = Reach<Item>.new(Set.of([5, 4, 3, 2, 1, 0]))
-  for said in statements { reach.add(said) }
+fn weakest_of(findings: [Finding<Item>]) -> BitSet {
+  weakest_of_circles(findings, Set<Item>.of([5, 4, 3, 2, 1, 0]))
+}
 
-  reach
+// Each statement is stronger than the next.
+fn weakest_in_order(statements: [Statement<Item>]) -> List<Size> {
+  weakest_of(List.filled_by(statements.size, at => Finding {
+    statement: statements[at],
+    margin: 99 - at,
+  })).list()
 }
 
 test "ties alone make no circle" {
-  expect not reach_of([:tied(0, 1), :tied(1, 2), :tied(2, 0)]).is_on_circle(:tied(2, 0))
+  expect weakest_in_order([:tied(0, 1), :tied(1, 2), :tied(2, 0)]).is_empty()
 }
 
 test "a tie that hangs on a circle is on one, but a preference that leads off it isn't" {
-  reach = reach_of([:tied(0, 3), :better(0, 4), :better(0, 1), :better(1, 2), :tied(2, 0)])
-  expect reach.is_on_circle(:tied(0, 3)) and reach.is_on_circle(:better(1, 2))
-  expect not reach.is_on_circle(:better(0, 4))
+  expect weakest_in_order([:better(0, 1), :tied(2, 0), :better(1, 2), :tied(0, 3), :better(0, 4)])
+    == [2, 3]
 }
 
-fn leads(statements: [Statement<Item>], from: Item, to: Item) -> Bool {
+fn can_reach(statements: [Statement<Item>], from: Item, to: Item) -> Bool {
   var reached = Set.of([from])
   for _ in statements {
     for said in statements {
@@ -30,15 +38,19 @@ fn leads(statements: [Statement<Item>], from: Item, to: Item) -> Bool {
   reached.has(to)
 }
 
-test "a statement is on a circle if it leads to a preference that leads back to it" (
-  statements: Statements,
+test "a finding is on a circle if those no weaker lead to a preference, and back to it" (
+  drawn: Findings,
 ) {
-  reach = reach_of(statements)
-  for said in statements {
-    expect reach.is_on_circle(said) == statements.any(other => {
+  var findings = drawn.map(each => Finding<Item> { statement: each.statement, margin: each.margin })
+  findings.sort_with((a, b) => a.strength() > b.strength())
+  weakest = weakest_of(findings)
+  for at, finding in findings {
+    usable =
+      findings.filter(each => each.strength() >= finding.strength()).map(each => each.statement)
+    expect weakest.has(at) == usable.any(other => {
       other is :better(high, low)
-        and leads(statements, said.right(), high)
-        and leads(statements, low, said.left())
+        and can_reach(usable, finding.statement.right(), high)
+        and can_reach(usable, low, finding.statement.left())
     })
   }
 }

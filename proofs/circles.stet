@@ -2,21 +2,6 @@
 
 part of circles
 
-proof fn no_weaker_come_first<T: Key + Copy>(findings: [Finding<T>], at: Int, count: Int) {
-  require is_strongest_first(findings), 0 <= at < findings.size, 0 <= count <= findings.size
-  require count == 0 or not findings[count - 1].is_weaker_than(findings[at])
-  require count == findings.size or findings[count].is_weaker_than(findings[at])
-
-  spec first = findings[..count].map(each => each.statement)
-
-  claim first.has(findings[at].statement)
-  claim is_weakest_of_circle(findings[at], findings)
-    == is_step_of_circle(findings[at].statement, first)
-
-  on_circle_with_more(findings[at].statement, first, no_weaker_than(findings[at], findings))
-  on_circle_with_more(findings[at].statement, no_weaker_than(findings[at], findings), first)
-}
-
 // Whether the two lists have the same findings, counting a tie either way round.
 pub spec fn are_same_findings<T: Key + Copy>(ours: [Finding<T>], theirs: [Finding<T>]) -> Bool {
   (every finding in ours { is_listed(finding, theirs) })
