@@ -1,9 +1,9 @@
 // What the scripts share, to check a call's answer and its time.
 
-import preferences
+import preferences { Finding, Pool, Vote }
 import tasks
 
-// This is over ten times what the slowest check needs.
+// This is several times what the slowest check needs.
 const time_limit = 10s
 
 pub data WrongAnswer { step: Text }
@@ -24,3 +24,21 @@ pub fn check(
 }
 
 pub fn numbers(from: Size, count: Size) -> List<Int> { List.filled_by(count, at => from + at) }
+
+fn is_turned_round(step: Finding<Int>, tie: Finding<Int>) -> Bool {
+  tie.statement is :tied(a, b) and step == Finding { statement: :tied(b, a), margin: tie.margin }
+}
+
+// Pools the votes, lists the overruled findings, and explains the first and the last of those.
+pub fn check_pool(step: Str, votes: [Vote<Int>]) {
+  check("pool: {step}", () => {
+    pool = Pool.of_weighted(votes)
+    overruled = pool.overruled()
+    votes.all(vote => vote.ranking.items().all(item => pool.ranking.has(item)))
+      and (overruled.first_items(1) + overruled.last_items(1)).all(weakest => {
+        pool.circle_for(weakest.statement) is some(circle)
+          and circle.steps.any(each => each == weakest or is_turned_round(each, weakest))
+          and circle.steps.all(each => each.margin >= weakest.margin)
+      })
+  })
+}
