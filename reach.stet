@@ -47,22 +47,14 @@ fn add_circled(
   first: Int,
   last: Int,
 ) {
-  if not links.any(link => link.round >= first) { return }
+  decreases last - first + 1
 
-  // A search takes time for every node, so those that have no links left are dropped.
-  if node_count > 2 * links.size {
-    nodes = Set.of(links.map(link => link.from) + links.map(link => link.to))
-    renumbered = links.map(link => Link {
-      ..link,
-      from: node_of(link.from, nodes),
-      to: node_of(link.to, nodes),
-    })
+  if first > last or not links.any(link => link.round >= first) { return }
 
-    return add_circled(edit found, renumbered, nodes.size, first, last)
-  }
-
+  // A search takes time for every node, even one that has no links left.
+  size = if node_count > 2 * links.size { renumber(edit links) } else { node_count }
   middle = (first + last) / 2
-  tangles = Tangles.of(node_count, links, middle)
+  tangles = Tangles.of(size, links, middle)
   var earlier = List<Link>(), later = List<Link>()
   for link in take links {
     if not tangles.encircle(link) {
@@ -74,8 +66,16 @@ fn add_circled(
     }
   }
 
-  add_circled(edit found, earlier, node_count, first, middle - 1)
-  add_circled(edit found, later, node_count, middle + 1, last)
+  add_circled(edit found, earlier, size, first, middle - 1)
+  add_circled(edit found, later, size, middle + 1, last)
+}
+
+// Numbers the nodes that have links from 0, and returns how many there are.
+fn renumber(edit links: List<Link>) -> Size {
+  nodes = Set.of(links.map(link => link.from) + links.map(link => link.to))
+  links =
+    links.map(link => Link { ..link, from: node_of(link.from, nodes), to: node_of(link.to, nodes) })
+  nodes.size
 }
 
 // The sets of nodes that lead to each other by the end of some round. Each has a leader, which is
