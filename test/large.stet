@@ -100,6 +100,28 @@ fn check_layers(size: Size) {
   check("layers: merge", () => layers.merge(Ranking<Int>.of([:better(0, 1)])).tiers().size == 3)
 }
 
+fn stacked_from_the_top(pieces: [Ranking<Int>]) -> Ranking<Int> {
+  var stack = Ranking<Int>.of([])
+  for piece in pieces { stack = stack.stack_above(piece) }
+
+  stack
+}
+
+fn stacked_from_the_bottom(pieces: [Ranking<Int>]) -> Ranking<Int> {
+  var stack = Ranking<Int>.of([])
+  for piece in reverse pieces { stack = piece.stack_above(stack) }
+
+  stack
+}
+
+fn check_stack_of_items(size: Size) {
+  pieces = numbers(0, size).map(item => Ranking.of([], [item]))
+  check("a stack of single items", () => {
+    stack = stacked_from_the_top(pieces)
+    stack.tiers().size == size and stack.best() == [0] and stack == stacked_from_the_bottom(pieces)
+  })
+}
+
 // Rankings with many ties. Between them, their groups match, nest, cut across each other and have
 // no item in common.
 fn tied_shapes(size: Size) -> List<(Text, Ranking<Int>)> {
@@ -154,5 +176,6 @@ fn main() {
   check_one_tie(tied_count, distinct_count)
   check_tolerances(distinct_count)
   check_layers(layer_size)
+  check_stack_of_items(5_000)
   check_pairs_of_shapes(shape_size)
 }
