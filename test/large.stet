@@ -2,6 +2,7 @@
 // prints the times.
 
 import preferences { Ranking, Statement }
+import random
 import ./timing { check, numbers }
 
 const distinct_count = 10_000
@@ -122,6 +123,23 @@ fn check_stack_of_items(size: Size) {
   })
 }
 
+// Whatever the pieces are like, a stack costs about the same from either end. The first piece is
+// large, and what each of its items beats is scattered.
+fn check_drawn_stack(first_size: Size, piece_count: Size) {
+  var rng = random.new(1), pieces = List<Ranking<Int>>(), used = 0
+  for at in 0..piece_count {
+    items = numbers(used, if at == 0 { first_size } else { 1 + rng.below(5) })
+    levels = 1 + items.size
+    one = Ranking.by_score(items, _ => rng.below(levels))
+    pieces.push(one.agreement(Ranking.by_score(items, _ => rng.below(levels))))
+    used += items.size
+  }
+
+  check("a stack of pieces with ties and gaps", () => {
+    stacked_from_the_top(pieces) == stacked_from_the_bottom(pieces)
+  })
+}
+
 // Rankings with many ties. Between them, their groups match, nest, cut across each other and have
 // no item in common.
 fn tied_shapes(size: Size) -> List<(Text, Ranking<Int>)> {
@@ -176,6 +194,7 @@ fn main() {
   check_one_tie(tied_count, distinct_count)
   check_tolerances(distinct_count)
   check_layers(layer_size)
+  check_drawn_stack(4_000, 1_000)
   check_stack_of_items(5_000)
   check_pairs_of_shapes(shape_size)
 }

@@ -101,6 +101,18 @@ test "a few large groups of ties are broken as the facts say" (seed: Int) {
   expect facts_in(first.break_ties(tiebreaker)) == expected
 }
 
+test "a stack keeps the facts of both rankings, wherever in a word the lower one ends" (seed: Int) {
+  var rng = random.new(seed)
+  upper = Ranking.of(draw_statements(edit rng), all_items()) catch _ { return }
+  below = List.filled_by(each(0, 1, 63, 64, 65, 128, rng.below(200)), at => item_count + at)
+  stack = upper.stack_above(Ranking.of([], below))
+  expect facts_in(stack) == facts_in(upper)
+  for low in below {
+    expect all_items().all(high => stack.prefers(high, low))
+    expect not below.any(other => stack.prefers(other, low))
+  }
+}
+
 test "a pool sets aside just the weakest steps of circles" (seed: Int) {
   var rng = random.new(seed)
 
