@@ -1,8 +1,8 @@
 // Pools large panels of several shapes, checks the answers and the times, and prints the times.
 
-import preferences { Ranking, Statement, Vote }
+import preferences { Pool, Ranking, Statement, Tally, Vote }
 import random
-import ./timing { check_pool, numbers }
+import ./timing { check, check_pool, numbers }
 
 // Each judge scores `size` of the items at random, and fewer `levels` make more ties. Weights of up
 // to a billion give nearly every finding a margin of its own.
@@ -50,10 +50,27 @@ fn check_pool_of_duels(size: Size) {
   check_pool("a duel for each pair of {size}", votes)
 }
 
+const catalogue_size = 10_000
+
+// Each voter states one preference, and lists the whole catalogue.
+fn check_catalogue() {
+  catalogue = numbers(0, catalogue_size)
+  rankings = numbers(0, 1_000).map(item => Ranking.of([:better(item + 1, item)], catalogue))
+  check("pool: one preference each, in a catalogue", () => {
+    pool = Pool.of(rankings)
+    pool.ranking.size() == catalogue_size
+      and pool.overruled().is_empty()
+      and pool.ranking.prefers(1_000, 0)
+      and pool.tally(1_000, 0) == Tally { better: 0, worse: 0, tied: 0 }
+      and pool.ranking.best().sorted() == catalogue[1_000..]
+  })
+}
+
 fn main() {
   check_pools(10_000, 50, 50)
   check_pools(20, 500, 500)
   check_pools(20, 500, 1_000)
   check_pools(2_500, 5, 5_000)
   check_pool_of_duels(500)
+  check_catalogue()
 }
