@@ -66,11 +66,36 @@ fn check_catalogue() {
   })
 }
 
+// A pool pays for the pairs that a voter has a view on, even if every item is in one of them.
+fn check_few_views() {
+  others = numbers(1, catalogue_size - 1)
+  twos = numbers(0, catalogue_size / 2).map(at => (2 * at, 2 * at + 1))
+  shapes: List<(Text, List<Statement<Int>>)> = [
+    ("a favorite", others.map(item => :better(0, item))),
+    ("a least favorite", others.map(item => :better(item, 0))),
+    ("tied in twos", twos.map(((a, b)) => :tied(a, b))),
+    ("some duels", twos.filter(((a, _)) => a % 10 == 0).map(((a, b)) => :better(a, b))),
+  ]
+
+  for (name, said) in shapes {
+    ranking = Ranking.of(said, numbers(0, catalogue_size))
+    copies = List.filled(500, ranking)
+    check("pool: {name}, in a catalogue", () => {
+      pool = Pool.of(copies)
+      pool.ranking == ranking and said.all(each => {
+        pool.tally(each.left(), each.right())
+          == if each is :tied(_, _) { Tally { tied: 500 } } else { Tally { better: 500 } }
+      })
+    })
+  }
+}
+
 fn main() {
   check_pools(10_000, 50, 50)
   check_pools(20, 500, 500)
   check_pools(20, 500, 1_000)
   check_pools(2_500, 5, 5_000)
   check_pool_of_duels(500)
+  check_few_views()
   check_catalogue()
 }
