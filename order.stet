@@ -95,6 +95,28 @@ pub fn Order.beaten_by(self, groups: [Size]) -> BitSet {
   beaten
 }
 
+// Counts the pairs of groups in which one beats the other.
+pub fn Order.count_preferences(self) -> Int { @below.sum(beaten => beaten.count()) }
+
+// Returns, for each group, those that it beats or is beaten by.
+pub fn Order.rivals(self) -> List<List<Size>> {
+  claim result.size == @size()
+  claim every a, rivals in result {
+    rivals.all_distinct(b => b)
+      and every b: Size { rivals.has(b) == (@beats(a, b) or @beats(b, a)) }
+  }
+
+  var rivals = List<List<Size>>()
+  for group, beaten in @below {
+    lower = beaten.list()
+    for other in lower { rivals[other].push(group) }
+
+    rivals.push(lower)
+  }
+
+  rivals
+}
+
 // Comparing every two of this many groups is quicker than making sets of bits, which can be as long
 // as the whole order however few groups they hold.
 const few_groups = 64

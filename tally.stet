@@ -151,6 +151,10 @@ fn count_pairs(edit counts: Counts, groups_at: Map<Size, Size>, order: Order, we
     }
   }
 
+  // Trying every pair is quickest, unless few of them have a preference.
+  entries = groups_at.map((at, group) => (at, group))
+  is_sparse = entries.size + order.count_preferences() < entries.size * entries.size / 32
+  comparable = if is_sparse { comparable_with_each(entries, order) } else { List<List<Entry>>() }
   for first, first_group in groups_at {
     invariant every pair, _ in counts {
       (old counts).has(pair) or (pair.0 < pair.1 and groups_at.has(pair.1))
@@ -165,7 +169,8 @@ fn count_pairs(edit counts: Counts, groups_at: Map<Size, Size>, order: Order, we
     }
 
     spec before = counts
-    for second, second_group in groups_at {
+    seconds = if is_sparse { comparable[first_group][..] } else { entries[..] }
+    for at, (second, second_group) in seconds {
       invariant every pair, _ in counts {
         before.has(pair) or (pair.0 < pair.1 and groups_at.has(pair.1))
       }
@@ -173,7 +178,7 @@ fn count_pairs(edit counts: Counts, groups_at: Map<Size, Size>, order: Order, we
       invariant every a: Size, b: Size {
         tally_at(counts, a, b).is_after(
           tally_at(before, a, b),
-          if a == first and a < b and not _rest.has(b) {
+          if a == first and a < b and seconds[..at].any(done => done.0 == b) {
             verdict_of(groups_at, order, a, b)
           } else {
             none
@@ -189,4 +194,24 @@ fn count_pairs(edit counts: Counts, groups_at: Map<Size, Size>, order: Order, we
       }
     }
   }
+}
+
+// An item's position, and its group in one ranking.
+type Entry = (Size, Size)
+
+// Returns, for each group, the entries that aren't incomparable with it.
+fn comparable_with_each(entries: [Entry], order: Order) -> List<List<Entry>> {
+  claim result.size == order.size()
+  claim every group, listed in result {
+    listed == entries.filter(entry => order.compare(group, entry.1) != :incomparable)
+  }
+
+  rivals = order.rivals()
+  var comparable = List.filled(order.size(), List<Entry>())
+  for entry in entries {
+    comparable[entry.1].push(entry)
+    for rival in rivals[entry.1] { comparable[rival].push(entry) }
+  }
+
+  comparable
 }

@@ -1,7 +1,7 @@
 // The model has only seven items. These rankings have long chains, many circles at once, and more
 // groups than one word of a BitSet holds, which tries the checks on the graph library's searches.
 
-import preferences { Pool, Ranking, Statement, Vote }
+import preferences { Pool, Ranking, Statement, Tally, Vote }
 import random
 
 const item_count = 90
@@ -111,6 +111,30 @@ test "a stack keeps the facts of both rankings, wherever in a word the lower one
     expect all_items().all(high => stack.prefers(high, low))
     expect not below.any(other => stack.prefers(other, low))
   }
+}
+
+test "a pool tallies just the verdicts of rankings with few views or many" (seed: Int) {
+  var rng = random.new(seed), votes = List<Vote<Int>>()
+  for weight in [1, 10, 100] {
+    said = draw_statements(edit rng)
+    ranking = Ranking.of(said[..rng.below(said.size + 1)], all_items()) catch _ { continue }
+    votes.push(Vote { ranking, weight })
+  }
+
+  pool = Pool.of_weighted(votes)
+  for a in pool.ranking.items() {
+    for b in 0..a {
+      expect pool.tally(a, b) == Tally {
+        better: support(votes, :better(a, b)),
+        worse: support(votes, :better(b, a)),
+        tied: support(votes, :tied(a, b)),
+      }
+    }
+  }
+}
+
+fn support(votes: [Vote<Int>], said: Statement<Int>) -> Int {
+  votes.sum(vote => if vote.ranking.holds(said) { vote.weight } else { 0 })
 }
 
 test "a pool sets aside just the weakest steps of circles" (seed: Int) {
