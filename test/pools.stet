@@ -90,6 +90,26 @@ fn check_few_views() {
   }
 }
 
+fn power_modulo(base: Int, exponent: Size, modulus: Int) -> Int {
+  var power = 1
+  for _ in 0..exponent { power = power * base % modulus }
+
+  power
+}
+
+fn check_report() {
+  rankings = numbers(0, 20).map(judge => {
+    Ranking.by_score(numbers(0, 500), item => power_modulo(item + 1, 2 * judge + 3, 503))
+  })
+
+  check("pool: a circle for each overruled finding", () => {
+    pool = Pool.of(rankings)
+    circles = pool.overruled().filter_map(each => pool.circle_for(each.statement))
+    (pool.ranking.best().size, pool.overruled().size, circles.size) == (8, 60_296, 60_296)
+      and circles.sum(circle => circle.steps.size) == 231_423
+  })
+}
+
 fn main() {
   check_pools(10_000, 50, 50)
   check_pools(20, 500, 500)
@@ -98,4 +118,5 @@ fn main() {
   check_pool_of_duels(500)
   check_few_views()
   check_catalogue()
+  check_report()
 }
