@@ -67,6 +67,7 @@ fn check_drawn_contests() {
         check_pool(
           "a contest, noise {spread}, {levels} levels, weights to {most_weight}, dissent {weight}",
           copy votes + [Vote { ranking: copy dissent, weight }],
+          100,
         )
       }
     }

@@ -4,6 +4,9 @@ import preferences { Pool, Ranking, Statement, Tally, Vote }
 import random
 import ./timing { check, check_pool, numbers }
 
+// A circle should cost what its own search passes, and not what the whole pool holds.
+const explained_count = 5_000
+
 // Each judge scores `size` of the items at random, and fewer `levels` make more ties. Weights of up
 // to a billion give nearly every finding a margin of its own.
 fn drawn_votes(
@@ -27,6 +30,7 @@ fn check_pools(count: Size, size: Size, item_count: Size) {
       check_pool(
         "{count} of {size} in {item_count}, {levels} levels, weights to {most_weight}",
         drawn_votes(count, size, item_count, levels, most_weight),
+        explained_count,
       )
     }
   }
@@ -47,7 +51,7 @@ fn check_pool_of_duels(size: Size) {
     }
   }
 
-  check_pool("a duel for each pair of {size}", votes)
+  check_pool("a duel for each pair of {size}", votes, explained_count)
 }
 
 const catalogue_size = 10_000
