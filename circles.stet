@@ -2,12 +2,13 @@
 
 part proofs/circles
 
-import graph { Network }
 import ./chains {
   is_circle, is_circle_of, is_step_of_circle, on_circle_either_way, on_circle_with_more, was_said,
 }
 import ./finding { Finding, is_listed, is_strongest_first }
+import ./link { links_of, node_of }
 import ./reach { weakest_of_circles }
+import ./routes { Routes }
 import ./statement { Statement }
 
 // Preferences are set aside first, since a tie's circle can't use one that was.
@@ -101,61 +102,60 @@ pub spec fn Circle.sets_aside<T: Key + Copy>(
     }
 }
 
-// Returns a shortest circle of the findings that has `weakest` as a step, and no weaker one. It
-// panics if there's none.
+// Returns what `circle_through` needs to search these findings.
+pub fn routes_of<T: Key + Copy + Owned>(findings: [Finding<T>], items: Set<T>) -> Routes {
+  Routes.of(items.size, links_of(findings, items))
+}
+
+// Returns a shortest circle of the findings that has `weakest` as a step, and no weaker one. They
+// have to come strongest first. It panics if there's none.
 pub fn circle_through<T: Key + Copy + Owned>(
   weakest: Finding<T>,
   findings: [Finding<T>],
+  routes: Routes,
   items: Set<T>,
 ) -> Circle<T> {
-  claim if findings.has(weakest) { result.sets_aside(weakest, findings) }
-
-  usable = findings
-    .filter(finding => finding.strength() >= weakest.strength())
-    .flat_map(finding => finding.steps())
-
-  prove every step in usable {
-    is_listed(step, findings) and not step.is_weaker_than(weakest)
-  }
+  claim if is_listed(weakest, findings) { result.sets_aside(weakest, findings) }
 
   // A tie is tried both ways, since going round the wrong way could pass it three times.
-  ways_round = weakest.steps().map(first => shortest_way_round(first, usable, items))
+  ways_round = weakest.steps().map(first => shortest_way_round(first, findings, routes, items))
   steps = ways_round.min_by(way => way.size) else panic("a finding is at least one step")
   start = steps.find_where(step => step.is_preference()) else panic("a circle has a preference")
   Circle { steps: steps[start..] + steps[..start] }
 }
 
-// Returns the fewest steps that begin with `first`, end where it begins, and have a preference.
+// Returns the fewest steps that begin with `first`, end where it begins, and have a preference and
+// nothing weaker than `first`.
 fn shortest_way_round<T: Key + Copy + Owned>(
   first: Finding<T>,
-  usable: [Finding<T>],
+  findings: [Finding<T>],
+  routes: Routes,
   items: Set<T>,
 ) -> List<Finding<T>> {
   claim result.size > 0 and result[0] == first and goes_round(result)
-  claim every step in result { step == first or usable.has(step) }
-
-  // Each item has a node for before any preference has been passed, and one for after. So each
-  // step has two edges.
-  var edges = List<(Int, Int)>()
-  for step in usable {
-    (left, right) = (node_of(step.statement.left(), items), node_of(step.statement.right(), items))
-    edges.push((left, right + Int(step.is_preference())))
-    edges.push((left + 1, right + 1))
+  claim every step in result {
+    step == first or (is_listed(step, findings) and not step.is_weaker_than(first))
   }
 
-  network = Network.from_edges(2 * items.size, edges) else {
-    panic("a graph has room for 2^30 nodes and edges")
-  }
-
-  from = node_of(first.statement.right(), items) + Int(first.is_preference())
-  to = node_of(first.statement.left(), items) + 1
-  way_back = network.shortest_path(from, to, List.filled(edges.size, u32(1))) else {
+  (from, to) = (node_of(first.statement.right(), items), node_of(first.statement.left(), items))
+  usable = findings.partition_point(each => each.strength() >= first.strength())
+  way_back = routes.shortest(from, to, not first.is_preference(), usable) else {
     panic("a finding that was set aside is on a circle")
   }
 
-  // The graph library's path isn't proved, so it's checked here.
-  steps = [first] + way_back.edges.map(edge => usable[edge / 2])
-  if not goes_round(steps) { panic("a path's edges join up") }
+  // The search isn't proved, so its way is checked here.
+  var steps: List<Finding<T>> = [first]
+  for id in way_back {
+    invariant steps.size > 0 and steps[0] == first
+    invariant every step in steps {
+      step == first or (is_listed(step, findings) and not step.is_weaker_than(first))
+    }
+
+    if findings[id].strength() < first.strength() { panic("a way has no weaker step") }
+    steps.push(findings[id].turned_to_leave(steps[steps.size - 1].statement.right()))
+  }
+
+  if not goes_round(steps) { panic("a way's steps join up") }
   steps
 }
 
@@ -164,9 +164,4 @@ fn goes_round<T: Key + Copy>(steps: [Finding<T>]) -> Bool {
   every at, step in steps {
     step.statement.right() == steps[if at + 1 == steps.size { 0 } else { at + 1 }].statement.left()
   }
-}
-
-// Returns the first of the item's two nodes.
-fn node_of<T: Key + Copy + Owned>(item: T, items: Set<T>) -> Int {
-  2 * (items.position(item) else panic("findings are about the given items"))
 }

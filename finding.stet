@@ -26,6 +26,15 @@ internal fn Finding.steps<T: Copy>(self) -> List<Finding<T>> {
   [self, Finding { statement: :tied(right, left), margin: @margin }]
 }
 
+// Returns the finding, turned round if it's a tie that ends at this item.
+internal fn Finding.turned_to_leave<T: Key + Copy>(self, item: T) -> Finding<T> {
+  if @statement is :tied(left, right) and right == item {
+    return Finding { statement: :tied(right, left), margin: @margin }
+  }
+
+  self
+}
+
 pub spec fn is_strongest_first<T: Key + Copy>(findings: [Finding<T>]) -> Bool {
   every i in 0..findings.size {
     every j in 0..i { not findings[j].is_weaker_than(findings[i]) }

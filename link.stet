@@ -1,10 +1,31 @@
 // The steps that circles are made of, between numbered nodes. They're added in rounds.
 
 import ./chains { implies }
+import ./finding { Finding }
 import ./statement { Statement }
 
 // A step that only leads one way, so a tie is two of them. `id` says what it stands for.
 pub data Link { from: u32, to: u32, is_strict: Bool, round: u32, id: u32 }
+
+// Returns the findings' links, with a round for each strength. An item's node is its position in
+// `items`, and a link's id is its finding's position.
+pub fn links_of<T: Key + Copy + Owned>(findings: [Finding<T>], items: Set<T>) -> List<Link> {
+  var links = List<Link>(), round = u32(0)
+  for at, finding in findings {
+    if at > 0 and finding.strength() < findings[at - 1].strength() { round += 1 }
+    (from, to) =
+      (node_of(finding.statement.left(), items), node_of(finding.statement.right(), items))
+    link = Link { from, to, is_strict: finding.is_preference(), round, id: u32(at) }
+    links.push(link)
+    if not link.is_strict { links.push(Link { ..link, from: to, to: from }) }
+  }
+
+  links
+}
+
+pub fn node_of<T: Key + Copy + Owned>(item: T, items: Set<T>) -> u32 {
+  u32(items.position(item) else panic("findings are about the given items"))
+}
 
 // Whether the links that have been added by the end of this round lead from a to b.
 pub spec fn leads(links: [Link], round: Int, a: Int, b: Int) -> Bool {

@@ -26,6 +26,9 @@ pub type Pool<T: Key + Copy + Owned> {
   findings: List<Finding<T>>,
   // The same, less the preferences that were set aside. A tie's circle is made of these.
   standing: List<Finding<T>>,
+  // The ways through each of those lists, for `circle_for` to search.
+  routes: Routes,
+  standing_routes: Routes,
 }
   claim @tallies.are_summed_up_by(@findings) and is_strongest_first(@findings)
   claim @standing == standing_among(@findings)
@@ -102,8 +105,11 @@ fn pooled<T: Key + Copy + Owned>(votes: [Vote<T>]) -> Pool<T> {
 
   prove every item: T { groups.has(item) == tallies.items.has(item) }
 
+  routes = routes_of(findings, tallies.items)
+  standing_routes = routes_of(standing, tallies.items)
+
   // Nobody stated the findings, so a later refusal quotes the result by its fewest statements.
-  Pool { ranking: Ranking { groups, order }, tallies, findings, standing }
+  Pool { ranking: Ranking { groups, order }, tallies, findings, standing, routes, standing_routes }
 }
 
 fn tallies_of<T: Key + Copy + Owned>(votes: [Vote<T>]) -> Tallies<T> {
@@ -172,11 +178,11 @@ pub fn Pool.circle_for(self, said: Statement<T>) -> Circle<T>? {
   }
 
   if @ranking.holds(said) { return none }
-  asked = Set.of([said])
-  weakest = try @findings.first_where(each => each.statement.is_among(asked))
-  circle_through(
-    weakest,
-    if weakest.is_preference() { @findings } else { @standing },
-    @tallies.items,
-  )
+  weakest = try @tallies.finding(said.left(), said.right())
+  if not weakest.steps().any(step => step.statement == said) { return none }
+  if weakest.is_preference() {
+    circle_through(weakest, @findings, @routes, @tallies.items)
+  } else {
+    circle_through(weakest, @standing, @standing_routes, @tallies.items)
+  }
 }

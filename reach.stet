@@ -8,7 +8,7 @@
 import bitset { BitSet }
 import ./components { leaders_of }
 import ./finding { Finding }
-import ./link { Link }
+import ./link { Link, links_of, node_of }
 
 // Returns the positions of those findings. They have to come strongest first, and be about these
 // items.
@@ -17,25 +17,6 @@ pub fn weakest_of_circles<T: Key + Copy + Owned>(findings: [Finding<T>], items: 
   var found = BitSet.new()
   if links.last() is some(last) { add_circled(edit found, links, items.size, 0, last.round) }
   found
-}
-
-// An item's node is its position in `items`, and a link's id is its finding's position.
-fn links_of<T: Key + Copy + Owned>(findings: [Finding<T>], items: Set<T>) -> List<Link> {
-  var links = List<Link>(), round = u32(0)
-  for at, finding in findings {
-    if at > 0 and finding.strength() < findings[at - 1].strength() { round += 1 }
-    (from, to) =
-      (node_of(finding.statement.left(), items), node_of(finding.statement.right(), items))
-    link = Link { from, to, is_strict: finding.is_preference(), round, id: u32(at) }
-    links.push(link)
-    if not link.is_strict { links.push(Link { ..link, from: to, to: from }) }
-  }
-
-  links
-}
-
-fn node_of<T: Key + Copy + Owned>(item: T, items: Set<T>) -> u32 {
-  u32(items.position(item) else panic("findings are about the given items"))
 }
 
 // Adds the id of each link, from round `first` on, that's on a circle by the end of its own round.

@@ -66,6 +66,12 @@ pub fn Tallies.get(self, a: T, b: T) -> Tally? {
   }
 }
 
+// Returns the finding of these two items, as `findings` lists it, if they have one.
+pub fn Tallies.finding(self, a: T, b: T) -> Finding<T>? {
+  (first, second) = (try @items.position(a), try @items.position(b))
+  if first < second { (try @get(a, b)).finding(a, b) } else { (try @get(b, a)).finding(b, a) }
+}
+
 fn tally_at(counts: Counts, first: Size, second: Size) -> Tally {
   counts.get((first, second)) else Tally {}
 }

@@ -114,6 +114,17 @@ fn check_report() {
   })
 }
 
+// One preference overrules every tie, and each search begins among all of those.
+fn check_overruled_ties(size: Size) {
+  tie = Ranking.by_score(numbers(0, size), _ => 0)
+  dissent = Ranking<Int>.of([:better(size - 1, size - 2)])
+  check_pool(
+    "one tie of {size}, and a dissenter",
+    [Vote { ranking: tie }, Vote { ranking: dissent }],
+    size * size,
+  )
+}
+
 fn main() {
   check_pools(10_000, 50, 50)
   check_pools(20, 500, 500)
@@ -123,4 +134,5 @@ fn main() {
   check_few_views()
   check_catalogue()
   check_report()
+  check_overruled_ties(500)
 }
