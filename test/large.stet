@@ -117,9 +117,10 @@ fn stacked_from_the_bottom(pieces: [Ranking<Int>]) -> Ranking<Int> {
 
 fn check_stack_of_items(size: Size) {
   pieces = numbers(0, size).map(item => Ranking.of([], [item]))
+  from_the_bottom = stacked_from_the_bottom(pieces)
   check("a stack of single items", () => {
     stack = stacked_from_the_top(pieces)
-    stack.tiers().size == size and stack.best() == [0] and stack == stacked_from_the_bottom(pieces)
+    stack.tiers().size == size and stack.best() == [0] and stack == from_the_bottom
   })
 }
 

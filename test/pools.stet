@@ -121,7 +121,7 @@ fn check_overruled_ties(size: Size) {
   check_pool(
     "one tie of {size}, and a dissenter",
     [Vote { ranking: tie }, Vote { ranking: dissent }],
-    size * size,
+    2 * explained_count,
   )
 }
 

@@ -3,7 +3,7 @@
 
 import preferences { Finding, Pool, Ranking, Statement, Vote }
 import random
-import ./timing { check, check_pool }
+import /test/timing { check, check_pool }
 
 const entrant_count = 40_000
 
