@@ -2,7 +2,9 @@
 //
 // The graph library has such a search, but it isn't proved, and what a pool sets aside has to be.
 
-import ./link { Link, leads }
+part proofs/components
+
+import ./link { Link, along_links, leads, leads_is_transitive }
 
 // An open node has its position in `open`, and a closed one has its component's leader.
 type State = unseen | open(Size) | closed(u32)
@@ -20,7 +22,12 @@ type Search {
   // Each stretch leads to the next.
   path: List<Stretch> = [],
   todo: List<u32>,
+  links: ProofOnly<List<Link>>,
+  round: ProofOnly<Int>,
 }
+  claim @has_targets() and @is_well_formed()
+  claim @stretches_lead_on() and @stretches_lead_back() and @loses_no_target()
+  claim @closed_are_components()
 
 // Returns a leader for each node, which two nodes share exactly when they lead to each other by the
 // end of this round.
@@ -37,8 +44,14 @@ pub fn leaders_of(node_count: Size, links: [Link], round: Int) -> List<u32> {
   }
 
   var search = Search.new(node_count, links, round)
-  while not (search.todo.is_empty() and search.path.is_empty()) { search.advance() }
+  while not (search.todo.is_empty() and search.path.is_empty()) {
+    invariant search.links == links and search.round == round and search.states.size == node_count
 
+    search.advance()
+  }
+
+  proof leads_is_transitive(links, round)
+  prove every state in search.states { state is :closed(_) }
   search.states.map(state => {
     :closed(leader) = state else panic("the search closes every node")
     leader
@@ -46,8 +59,20 @@ pub fn leaders_of(node_count: Size, links: [Link], round: Int) -> List<u32> {
 }
 
 fn Search.new(node_count: Size, links: [Link], round: Int) -> Search {
+  claim result.links == links and result.round == round and result.states.size == node_count
+
+  proof leads_is_transitive(links, round)
   var targets = List.filled(node_count, List<u32>())
-  for link in links {
+  for at, link in links {
+    invariant targets.size == node_count
+    invariant every from, nodes in targets {
+      every to in nodes { leads(links, round, from, to) }
+    }
+
+    invariant every done in links[..at] {
+      if done.round <= round { done.from < node_count and targets[done.from].has(done.to) }
+    }
+
     if link.round <= round { targets[link.from].push(link.to) }
   }
 
@@ -55,18 +80,27 @@ fn Search.new(node_count: Size, links: [Link], round: Int) -> Search {
     targets,
     states: List.filled(node_count, State.unseen),
     todo: List.filled_by(node_count, node => u32(node)),
+    links: proof_only(links),
+    round: proof_only(round),
   }
 }
 
 fn Search.advance(edit self) {
-  if @path.last() is some(last) and last.todo_start == @todo.size {
-    @close_last()
-  } else {
-    @visit_next()
-  }
+  claim @links == old @links and @round == old @round and @states.size == old @states.size
+
+  if @is_last_done() { @close_last() } else { @visit_next() }
+}
+
+// Whether there's a stretch, and the last has nowhere left to go.
+fn Search.is_last_done(self) -> Bool {
+  @path.last() is some(last) and last.todo_start == @todo.size
 }
 
 fn Search.visit_next(edit self) {
+  require not @is_last_done()
+
+  claim @links == old @links and @round == old @round and @states.size == old @states.size
+
   node = @todo.pop() else panic("there's a node to visit")
   match @states[node] {
     :unseen => {
@@ -77,16 +111,41 @@ fn Search.visit_next(edit self) {
     }
 
     // This closes a circle, which joins the node's stretch with all those after it.
-    :open(at) => while @path[@path.size - 1].start > at { _ = @path.pop() }
+    :open(at) => while @path[@path.size - 1].start > at {
+      invariant @path.size <= (old @path).size and @path == (old @path)[..@path.size]
+      invariant @path.size == (old @path).size or (old @path)[@path.size].start > at
+
+      _ = @path.pop()
+    }
     :closed(_) => {}
   }
+
+  proof leads_is_transitive(@links, @round)
 }
 
-// The last stretch has nowhere left to go, so it's a whole component.
+// The last stretch is a whole component.
 fn Search.close_last(edit self) {
+  require @is_last_done()
+
+  claim @links == old @links and @round == old @round and @states.size == old @states.size
+
+  proof last_is_component(self)
+  spec before = @states
   last = @path.pop() else panic("there's a stretch to close")
   leader = @open[last.start]
-  for node in @open[last.start..] { @states[node] = :closed(leader) }
+  for at in last.start..@open.size {
+    invariant @states.size == before.size
+    invariant every node, state in before {
+      @states[node]
+        == if state is :open(position) and last.start <= position < at {
+          State.closed(leader)
+        } else {
+          state
+        }
+    }
+
+    @states[@open[at]] = :closed(leader)
+  }
 
   @open.truncate(last.start)
 }

@@ -1,6 +1,8 @@
 // The steps that circles are made of, between numbered nodes. They're added in rounds.
 
-import ./chains { implies }
+part proofs/link
+
+import ./chains { by_induction, implies, implies_is_transitive }
 import ./finding { Finding }
 import ./statement { Statement }
 

@@ -108,8 +108,24 @@ pub fn Order.rivals(self) -> List<List<Size>> {
 
   var rivals = List<List<Size>>()
   for group, beaten in @below {
+    invariant rivals.size == group
+    invariant every a, listed in rivals {
+      listed.all_distinct(b => b) and every b: Size {
+        listed.has(b) == (b < group and (@beats(a, b) or @beats(b, a)))
+      }
+    }
+
     lower = beaten.list()
-    for other in lower { rivals[other].push(group) }
+    prove is_ascending(lower)
+    spec before = rivals
+    for at, other in lower {
+      invariant rivals.size == group
+      invariant every a in 0..group {
+        rivals[a] == if lower[..at].has(a) { before[a] + [group] } else { before[a] }
+      }
+
+      rivals[other].push(group)
+    }
 
     rivals.push(lower)
   }

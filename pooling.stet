@@ -178,8 +178,8 @@ pub fn Pool.circle_for(self, said: Statement<T>) -> Circle<T>? {
   }
 
   if @ranking.holds(said) { return none }
-  weakest = try @tallies.finding(said.left(), said.right())
-  if not weakest.steps().any(step => step.statement == said) { return none }
+  weakest = try @tallies.finding_that_says(said)
+  prove is_listed(weakest, @findings)
   if weakest.is_preference() {
     circle_through(weakest, @findings, @routes, @tallies.items)
   } else {

@@ -1,7 +1,9 @@
 // Adds up the weight that's behind each view of each pair of items.
 
+import ./chains { was_said }
 import ./finding { Finding, is_listed, is_strongest_first }
 import ./order { Order }
+import ./statement { Statement }
 import ./verdict { Verdict }
 
 // The weights of the rankings that hold one item to be better than another, worse, and tied.
@@ -66,10 +68,23 @@ pub fn Tallies.get(self, a: T, b: T) -> Tally? {
   }
 }
 
-// Returns the finding of these two items, as `findings` lists it, if they have one.
-pub fn Tallies.finding(self, a: T, b: T) -> Finding<T>? {
-  (first, second) = (try @items.position(a), try @items.position(b))
-  if first < second { (try @get(a, b)).finding(a, b) } else { (try @get(b, a)).finding(b, a) }
+// Returns the finding that says this, if there is one. A tie names first the item that's first
+// here.
+pub fn Tallies.finding_that_says(self, said: Statement<T>) -> Finding<T>? {
+  claim if result is some(found) { @finds(found) and was_said(said, [found.statement]) }
+  claim every found: Finding<T> {
+    if @finds(found) and was_said(said, [found.statement]) { result is not none }
+  }
+
+  (a, b) = (said.left(), said.right())
+  is_in_order = (try @items.position(a)) < (try @items.position(b))
+  found = try if is_in_order {
+    (try @get(a, b)).finding(a, b)
+  } else {
+    (try @get(b, a)).finding(b, a)
+  }
+
+  if found.turned_to_leave(a).statement == said { found } else { none }
 }
 
 fn tally_at(counts: Counts, first: Size, second: Size) -> Tally {
@@ -174,32 +189,63 @@ fn count_pairs(edit counts: Counts, groups_at: Map<Size, Size>, order: Order, we
       )
     }
 
-    spec before = counts
     seconds = if is_sparse { comparable[first_group][..] } else { entries[..] }
-    for at, (second, second_group) in seconds {
-      invariant every pair, _ in counts {
-        before.has(pair) or (pair.0 < pair.1 and groups_at.has(pair.1))
-      }
+    prove seconds.all_distinct(entry => entry.0)
+    prove every entry in seconds { groups_at.get(entry.0) == entry.1 }
+    prove every b, group in groups_at {
+      order.compare(first_group, group) == :incomparable or seconds.has((b, group))
+    }
 
-      invariant every a: Size, b: Size {
-        tally_at(counts, a, b).is_after(
-          tally_at(before, a, b),
-          if a == first and a < b and seconds[..at].any(done => done.0 == b) {
-            verdict_of(groups_at, order, a, b)
-          } else {
-            none
-          },
-          weight,
-        )
-      }
-
-      if first >= second { continue }
-      verdict = order.compare(first_group, second_group)
-      if verdict != :incomparable {
-        counts.get_or_insert((first, second), Tally {}).add(verdict, weight)
-      }
+    spec before = counts
+    count_against(edit counts, (first, first_group), seconds, order, weight)
+    prove every b: Size {
+      tally_at(counts, first, b).is_after(
+        tally_at(before, first, b),
+        if first < b { verdict_of(groups_at, order, first, b) } else { none },
+        weight,
+      )
     }
   }
+}
+
+// Counts the verdicts on one item against each of the others whose position is higher.
+fn count_against(edit counts: Counts, first: Entry, seconds: [Entry], order: Order, weight: Int) {
+  claim if seconds.all_distinct(entry => entry.0) {
+    are_counted(counts, old counts, first, seconds, order, weight)
+  }
+
+  for at, second in seconds {
+    invariant if seconds.all_distinct(entry => entry.0) {
+      are_counted(counts, old counts, first, seconds[..at], order, weight)
+    }
+
+    if first.0 >= second.0 { continue }
+    verdict = order.compare(first.1, second.1)
+    if verdict != :incomparable {
+      counts.get_or_insert((first.0, second.0), Tally {}).add(verdict, weight)
+    }
+  }
+}
+
+// Whether the counts have gained just those verdicts.
+spec fn are_counted(
+  counts: Counts,
+  before: Counts,
+  first: Entry,
+  seconds: [Entry],
+  order: Order,
+  weight: Int,
+) -> Bool {
+  (every a: Size, b: Size {
+    (a == first.0 and a < b and seconds.any(second => second.0 == b))
+      or counts.get((a, b)) == before.get((a, b))
+  })
+    and every second in seconds {
+      if first.0 < second.0 {
+        tally_at(counts, first.0, second.0)
+          .is_after(tally_at(before, first.0, second.0), order.compare(first.1, second.1), weight)
+      }
+    }
 }
 
 // An item's position, and its group in one ranking.
@@ -214,9 +260,27 @@ fn comparable_with_each(entries: [Entry], order: Order) -> List<List<Entry>> {
 
   rivals = order.rivals()
   var comparable = List.filled(order.size(), List<Entry>())
-  for entry in entries {
+  for at, entry in entries {
+    invariant comparable.size == order.size()
+    invariant every group, listed in comparable {
+      listed == entries[..at].filter(done => order.compare(group, done.1) != :incomparable)
+    }
+
+    spec before = comparable
     comparable[entry.1].push(entry)
-    for rival in rivals[entry.1] { comparable[rival].push(entry) }
+    for count, rival in rivals[entry.1] {
+      invariant comparable.size == order.size()
+      invariant every group, listed in comparable {
+        listed
+          == if group == entry.1 or rivals[entry.1][..count].has(group) {
+            before[group] + [entry]
+          } else {
+            before[group]
+          }
+      }
+
+      comparable[rival].push(entry)
+    }
   }
 
   comparable
