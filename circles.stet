@@ -7,7 +7,7 @@ import ./chains {
 }
 import ./finding { Finding, is_listed, is_strongest_first }
 import ./link { links_of, node_of }
-import ./reach { weakest_of_circles }
+import ./reach { is_weakest_of_circle, no_weaker_than, weakest_of_circles }
 import ./routes { Routes }
 import ./statement { Statement }
 
@@ -16,22 +16,6 @@ pub type Kind = preferences | ties
 
 fn Kind.covers<T>(self, finding: Finding<T>) -> Bool {
   finding.is_preference() == (self == :preferences)
-}
-
-// The statements of the findings that are no weaker than this one.
-pub spec fn no_weaker_than<T: Key + Copy>(
-  weakest: Finding<T>,
-  findings: [Finding<T>],
-) -> [Statement<T>] {
-  findings.filter(each => not each.is_weaker_than(weakest)).map(each => each.statement)
-}
-
-// Whether it's a step of a circle of the findings in which no step is weaker.
-pub spec fn is_weakest_of_circle<T: Key + Copy>(
-  finding: Finding<T>,
-  findings: [Finding<T>],
-) -> Bool {
-  is_step_of_circle(finding.statement, no_weaker_than(finding, findings))
 }
 
 // The findings, less the preferences that are set aside.

@@ -10,8 +10,8 @@ import ./chains {
   on_circle_with_more, was_said,
 }
 import ./circles {
-  circle_through, is_weakest_of_circle, no_circle_remains, no_weaker_than, routes_of,
-  same_are_set_aside, set_aside, standing_among, without_weak_ties,
+  circle_through, no_circle_remains, routes_of, same_are_set_aside, set_aside, standing_among,
+  without_weak_ties,
 }
 import ./closeness { are_alike, count_led, is_close, level_ties }
 import ./conflict
@@ -20,6 +20,7 @@ import ./finding { is_listed, is_strongest_first }
 import ./inference
 import ./numbering { Numbered, fills_groups, has_member, number_in_order }
 import ./order { Order, Pair, compare_pairs, has_every_depth, no_group }
+import ./reach { is_weakest_of_circle, no_weaker_than }
 import ./routes { Routes }
 import ./statement
 import ./tally { Tallies }

@@ -5,15 +5,57 @@
 // middle round. It shows which links matter to the earlier rounds and which to the later, and none
 // matters to both. So each link is in one search for each time that the rounds can be halved.
 
-import bitset { BitSet }
-import ./components { leaders_of }
-import ./finding { Finding }
-import ./link { Link, links_of, node_of }
+part proofs/reach
 
-// Returns the positions of those findings. They have to come strongest first, and be about these
-// items.
+import bitset { BitSet }
+import ./chains {
+  by_induction, implies, implies_is_transitive, implies_strictly, is_step_of_circle,
+  on_circle_if_it_leads_back,
+}
+import ./components { leaders_of }
+import ./finding { Finding, is_strongest_first }
+import ./link {
+  Link, along_links, has_rounds_of, is_circled, leads, leads_is_transitive, leads_strictly,
+  leads_with_more, links_of, node_of, stand_for, ways_are_followed,
+}
+import ./statement { Statement }
+
+// The statements of the findings that are no weaker than this one.
+pub spec fn no_weaker_than<T: Key + Copy>(
+  weakest: Finding<T>,
+  findings: [Finding<T>],
+) -> [Statement<T>] {
+  findings.filter(each => not each.is_weaker_than(weakest)).map(each => each.statement)
+}
+
+// Whether it's a step of a circle of the findings in which no step is weaker.
+pub spec fn is_weakest_of_circle<T: Key + Copy>(
+  finding: Finding<T>,
+  findings: [Finding<T>],
+) -> Bool {
+  is_step_of_circle(finding.statement, no_weaker_than(finding, findings))
+}
+
+// Returns the positions of the findings that are. They have to come strongest first, and be about
+// these items.
 pub fn weakest_of_circles<T: Key + Copy + Owned>(findings: [Finding<T>], items: Set<T>) -> BitSet {
+  claim if is_strongest_first(findings) {
+    every at, finding in findings { result.has(at) == is_weakest_of_circle(finding, findings) }
+  }
+
   links = links_of(findings, items)
+  prove if is_strongest_first(findings) {
+    every link in links {
+      is_circled(link, links) == is_weakest_of_circle(findings[link.id], findings)
+    }
+  } by {
+    prove every link in links {
+      is_circled(link, links) == is_weakest_of_circle(findings[link.id], findings)
+    } by {
+      circled_if_weakest(link, links, findings, items)
+    }
+  }
+
   var found = BitSet.new()
   if links.last() is some(last) { add_circled(edit found, links, items.size, 0, last.round) }
   found
@@ -30,6 +72,12 @@ fn add_circled(
 ) {
   decreases last - first + 1
 
+  claim if every link in old links { link.round <= last } {
+    every id: Int {
+      found.has(id) == ((old found).has(id) or has_circled(old links, first, id))
+    }
+  }
+
   if first > last or not links.any(link => link.round >= first) { return }
 
   // A search takes time for every node, even one that has no links left.
@@ -37,7 +85,17 @@ fn add_circled(
   middle = (first + last) / 2
   tangles = Tangles.of(size, links, middle)
   var earlier = List<Link>(), later = List<Link>()
-  for link in take links {
+  spec all = links
+  prove every id: Int {
+    has_circled(all, first, id) == has_circled(old links, first, id)
+  }
+
+  for at, link in take links {
+    invariant tangles.divide(all[..at], middle, earlier, later)
+    invariant every id: Int {
+      found.has(id) == ((old found).has(id) or tangles.settle(all[..at], middle, id))
+    }
+
     if not tangles.encircle(link) {
       later.push(tangles.shrink(link))
     } else if link.round < middle {
@@ -47,15 +105,23 @@ fn add_circled(
     }
   }
 
+  proof halves_keep_circles(all, tangles, first, middle, earlier, later)
   add_circled(edit found, earlier, size, first, middle - 1)
   add_circled(edit found, later, size, middle + 1, last)
 }
 
 // Numbers the nodes that have links from 0, and returns how many there are.
 fn renumber(edit links: List<Link>) -> Size {
+  claim links.size == (old links).size and every at, link in old links {
+    links[at].round == link.round
+      and links[at].id == link.id
+      and is_circled(links[at], links) == is_circled(link, old links)
+  }
+
   nodes = Set.of(links.map(link => link.from) + links.map(link => link.to))
   links =
     links.map(link => Link { ..link, from: node_of(link.from, nodes), to: node_of(link.to, nodes) })
+  proof renumbering_keeps_circles(old links, links, nodes)
   nodes.size
 }
 
@@ -64,14 +130,19 @@ fn renumber(edit links: List<Link>) -> Size {
 data Tangles { leaders: List<u32>, circled: BitSet }
 
 fn Tangles.of(node_count: Size, links: [Link], round: Int) -> Tangles {
+  claim result.are_those_of(links, round)
+
   leaders = leaders_of(node_count, links, round)
   var circled = BitSet.new()
-  for link in links {
+  for at, link in links {
+    invariant are_circled(circled, leaders, links[..at], round)
+
     if link.round <= round and link.is_strict and leaders[link.from] == leaders[link.to] {
       circled.add(leaders[link.from])
     }
   }
 
+  proof circled_are_on_circles(circled, leaders, links, round)
   Tangles { leaders, circled }
 }
 
