@@ -130,11 +130,6 @@ fn shortest_way_round<T: Key + Copy + Owned>(
   // The search isn't proved, so its way is checked here.
   var steps: List<Finding<T>> = [first]
   for id in way_back {
-    invariant steps.size > 0 and steps[0] == first
-    invariant every step in steps {
-      step == first or (is_listed(step, findings) and not step.is_weaker_than(first))
-    }
-
     if findings[id].strength() < first.strength() { panic("a way has no weaker step") }
     steps.push(findings[id].turned_to_leave(steps[steps.size - 1].statement.right()))
   }

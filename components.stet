@@ -44,13 +44,11 @@ pub fn leaders_of(node_count: Size, links: [Link], round: Int) -> List<u32> {
   }
 
   var search = Search.new(node_count, links, round)
-  while not (search.todo.is_empty() and search.path.is_empty()) {
-    invariant search.links == links and search.round == round and search.states.size == node_count
-
-    search.advance()
-  }
+  while not (search.todo.is_empty() and search.path.is_empty()) { search.advance() }
 
   proof leads_is_transitive(links, round)
+
+  // So this panic is never reached.
   prove every state in search.states { state is :closed(_) }
   search.states.map(state => {
     :closed(leader) = state else panic("the search closes every node")
@@ -64,7 +62,6 @@ fn Search.new(node_count: Size, links: [Link], round: Int) -> Search {
   proof leads_is_transitive(links, round)
   var targets = List.filled(node_count, List<u32>())
   for at, link in links {
-    invariant targets.size == node_count
     invariant every from, nodes in targets {
       every to in nodes { leads(links, round, from, to) }
     }
@@ -134,7 +131,6 @@ fn Search.close_last(edit self) {
   last = @path.pop() else panic("there's a stretch to close")
   leader = @open[last.start]
   for at in last.start..@open.size {
-    invariant @states.size == before.size
     invariant every node, state in before {
       @states[node]
         == if state is :open(position) and last.start <= position < at {

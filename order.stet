@@ -119,7 +119,6 @@ pub fn Order.rivals(self) -> List<List<Size>> {
     prove is_ascending(lower)
     spec before = rivals
     for at, other in lower {
-      invariant rivals.size == group
       invariant every a in 0..group {
         rivals[a] == if lower[..at].has(a) { before[a] + [group] } else { before[a] }
       }
@@ -311,9 +310,6 @@ fn raised(set: BitSet, offset: Size) -> BitSet {
   var moved = List.filled(skipped + words.size + 1, u64.max_value())
   moved[skipped] = shifted(words.first() else 0, u64.max_value(), shift)
   for at in 1..words.size {
-    invariant moved.size == skipped + words.size + 1
-    invariant every k in 0..skipped + at { moved[k] == raised_word(words, k - skipped, shift) }
-
     moved[skipped + at] = shifted(words[at], words[at - 1], shift)
   }
 
@@ -322,12 +318,6 @@ fn raised(set: BitSet, offset: Size) -> BitSet {
   prove every k in 0..moved.size { moved[k] == raised_word(words, k - skipped, shift) }
   prove every b: Int {
     set.has(b) == (b >= 0 and has_bit(word_at(words, b / 64), b % 64))
-  }
-
-  prove every b in 0..64 * moved.size {
-    has_bit(moved[b / 64], b % 64) == (b < offset or set.has(b - offset))
-  } by {
-    cases b % 64 < shift
   }
 
   BitSet.of_words(moved)

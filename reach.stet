@@ -86,9 +86,6 @@ fn add_circled(
   tangles = Tangles.of(size, links, middle)
   var earlier = List<Link>(), later = List<Link>()
   spec all = links
-  prove every id: Int {
-    has_circled(all, first, id) == has_circled(old links, first, id)
-  }
 
   for at, link in take links {
     invariant tangles.divide(all[..at], middle, earlier, later)
@@ -134,9 +131,7 @@ fn Tangles.of(node_count: Size, links: [Link], round: Int) -> Tangles {
 
   leaders = leaders_of(node_count, links, round)
   var circled = BitSet.new()
-  for at, link in links {
-    invariant are_circled(circled, leaders, links[..at], round)
-
+  for link in links {
     if link.round <= round and link.is_strict and leaders[link.from] == leaders[link.to] {
       circled.add(leaders[link.from])
     }

@@ -192,19 +192,8 @@ fn count_pairs(edit counts: Counts, groups_at: Map<Size, Size>, order: Order, we
     seconds = if is_sparse { comparable[first_group][..] } else { entries[..] }
     prove seconds.all_distinct(entry => entry.0)
     prove every entry in seconds { groups_at.get(entry.0) == entry.1 }
-    prove every b, group in groups_at {
-      order.compare(first_group, group) == :incomparable or seconds.has((b, group))
-    }
 
-    spec before = counts
     count_against(edit counts, (first, first_group), seconds, order, weight)
-    prove every b: Size {
-      tally_at(counts, first, b).is_after(
-        tally_at(before, first, b),
-        if first < b { verdict_of(groups_at, order, first, b) } else { none },
-        weight,
-      )
-    }
   }
 }
 
@@ -261,7 +250,6 @@ fn comparable_with_each(entries: [Entry], order: Order) -> List<List<Entry>> {
   rivals = order.rivals()
   var comparable = List.filled(order.size(), List<Entry>())
   for at, entry in entries {
-    invariant comparable.size == order.size()
     invariant every group, listed in comparable {
       listed == entries[..at].filter(done => order.compare(group, done.1) != :incomparable)
     }
@@ -269,7 +257,6 @@ fn comparable_with_each(entries: [Entry], order: Order) -> List<List<Entry>> {
     spec before = comparable
     comparable[entry.1].push(entry)
     for count, rival in rivals[entry.1] {
-      invariant comparable.size == order.size()
       invariant every group, listed in comparable {
         listed
           == if group == entry.1 or rivals[entry.1][..count].has(group) {

@@ -98,13 +98,6 @@ proof fn last_is_component(search: Search) {
     }
   }
 
-  leads_is_transitive(search.links, search.round)
-  prove every link in search.links {
-    if link.round <= search.round and search.is_done_from(start, link.from) {
-      search.is_done_from(start, link.to)
-    }
-  }
-
   prove every at in start..search.open.size {
     every b: Int {
       if search.reaches(search.open[at], b) { search.is_done_from(start, b) }

@@ -13,15 +13,6 @@ pub proof fn leads_is_transitive(links: [Link], round: Int) {
   }
 
   implies_is_transitive(statements_of(links, round))
-  prove every a: Int, b: Int {
-    leads(links, round, a, b) == implies(statements_of(links, round), a, b)
-  } by {
-    unfold leads(links, round, a, b)
-  }
-
-  prove every link in links {
-    if link.round <= round { statements_of(links, round).has(statement_of(link)) }
-  }
 }
 
 // What each link passes on, a way along them passes on.
@@ -33,7 +24,6 @@ pub proof fn along_links(links: [Link], round: Int, a: Int, b: Int, test: fn(Int
 
   claim test(b)
 
-  unfold leads(links, round, a, b)
   by_induction(statements_of(links, round), a, b, node => test(node))
 }
 

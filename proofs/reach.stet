@@ -129,8 +129,6 @@ proof fn halves_keep_circles(
 
   prove every link in earlier {
     if is_circled(link, earlier) { is_circled(link, links) }
-  } by {
-    leads_with_more(earlier, link.round, links, link.round)
   }
 }
 
@@ -161,7 +159,6 @@ proof fn earlier_keep_circles(
 
   claim is_circled(link, links) == is_circled(link, earlier)
 
-  leads_with_more(earlier, round, links, round)
   if is_circled(link, links) {
     prove every step in links {
       if step.round <= round
@@ -257,7 +254,6 @@ proof fn shrinking_adds_no_circle(
   }
 
   ways_are_followed(later, round, links, round, node => node)
-  leads_is_transitive(links, round)
 }
 
 // A circle may lose its strict link inside a tangle, but then it leaves that by a strict one.
@@ -289,14 +285,9 @@ proof fn shrinking_keeps_circles(
   } by {
     if tangles.encircle(strict) {
       start = tangles.leader_of(strict.to)
-      prove every step in later {
-        if step.from == start { step.is_strict }
-      }
 
       leaves_strictly(later, round, start, shrunk.from)
       prove later.has(shrunk) and leads(later, round, shrunk.to, start)
-    } else {
-      prove later.has(tangles.shrink(strict))
     }
   }
 }
@@ -419,12 +410,6 @@ proof fn links_are_usable<T: Key + Copy + Owned>(
 
   prove every other in links {
     if other.round <= link.round { usable.has(findings[other.id].statement) }
-  }
-
-  prove every said in usable {
-    any at in 0..findings.size {
-      findings[at].statement == said and not findings[at].is_weaker_than(findings[link.id])
-    }
   }
 }
 
