@@ -95,8 +95,8 @@ pub fn Order.beaten_by(self, groups: [Size]) -> BitSet {
   beaten
 }
 
-// Counts the pairs of groups in which one beats the other.
-pub fn Order.count_preferences(self) -> Int { @below.sum(beaten => beaten.count()) }
+// Counts the groups that this one beats.
+pub fn Order.count_beaten(self, group: Size) -> Size { @below[group].count() }
 
 // Returns, for each group, those that it beats or is beaten by.
 pub fn Order.rivals(self) -> List<List<Size>> {

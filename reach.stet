@@ -85,8 +85,8 @@ fn add_circled(
   middle = (first + last) / 2
   tangles = Tangles.of(size, links, middle)
   var earlier = List<Link>(), later = List<Link>()
+  later.reserve(links.size)
   spec all = links
-
   for at, link in take links {
     invariant tangles.divide(all[..at], middle, earlier, later)
     invariant every id: Int {

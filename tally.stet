@@ -174,7 +174,8 @@ fn count_pairs(edit counts: Counts, groups_at: Map<Size, Size>, order: Order, we
 
   // Trying every pair is quickest, unless few of them have a preference.
   entries = groups_at.map((at, group) => (at, group))
-  is_sparse = entries.size + order.count_preferences() < entries.size * entries.size / 32
+  views = entries.sum(entry => 1 + order.count_beaten(entry.1))
+  is_sparse = views < entries.size * entries.size / 32
   comparable = if is_sparse { comparable_with_each(entries, order) } else { List<List<Entry>>() }
   for first, first_group in groups_at {
     invariant every pair, _ in counts {
