@@ -86,8 +86,13 @@ pub spec fn Circle.sets_aside<T: Key + Copy>(
     }
 }
 
-// Returns what `circle_through` needs to search these findings.
-pub fn routes_of<T: Key + Copy + Owned>(findings: [Finding<T>], items: Set<T>) -> Routes {
+// Returns what `circle_through` needs to search these findings, which is nothing if all were kept.
+pub fn routes_of<T: Key + Copy + Owned>(
+  findings: [Finding<T>],
+  kept_count: Size,
+  items: Set<T>,
+) -> Routes {
+  if kept_count == findings.size { return Routes.of(0, []) }
   Routes.of(items.size, links_of(findings, items))
 }
 

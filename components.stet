@@ -21,7 +21,9 @@ type Search {
   open: List<u32> = [],
   // Each stretch leads to the next.
   path: List<Stretch> = [],
+  // The nodes to visit, last first. It begins with all of them, so that none is missed.
   todo: List<u32>,
+  // What's being searched, for the claims.
   links: ProofOnly<List<Link>>,
   round: ProofOnly<Int>,
 }

@@ -6,7 +6,7 @@ import ./chains { by_induction, implies, implies_is_transitive }
 import ./finding { Finding, is_strongest_first }
 import ./statement { Statement }
 
-// A step that only leads one way, so a tie is two of them. `id` says what it stands for.
+// A step that only leads one way, so a tie is two of them. `id` names the finding that it's from.
 pub data Link { from: u32, to: u32, is_strict: Bool, round: u32, id: u32 }
 
 // Returns the findings' links, with a round for each strength. An item's node is its position in

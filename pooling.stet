@@ -26,8 +26,7 @@ pub type Pool<T: Key + Copy + Owned> {
   findings: List<Finding<T>>,
   // The same, less the preferences that were set aside. A tie's circle is made of these.
   standing: List<Finding<T>>,
-  // The ways through each of those lists, for `circle_for` to search. They're empty if nothing on
-  // the list was set aside.
+  // The ways through each of those lists, for `circle_for` to search.
   routes: Routes,
   standing_routes: Routes,
 }
@@ -106,9 +105,8 @@ fn pooled<T: Key + Copy + Owned>(votes: [Vote<T>]) -> Pool<T> {
 
   prove every item: T { groups.has(item) == tallies.items.has(item) }
 
-  var routes = Routes.empty(), standing_routes = Routes.empty()
-  if standing.size < findings.size { routes = routes_of(findings, tallies.items) }
-  if remaining.size < standing.size { standing_routes = routes_of(standing, tallies.items) }
+  routes = routes_of(findings, standing.size, tallies.items)
+  standing_routes = routes_of(standing, remaining.size, tallies.items)
 
   // Nobody stated the findings, so a later refusal quotes the result by its fewest statements.
   Pool { ranking: Ranking { groups, order }, tallies, findings, standing, routes, standing_routes }

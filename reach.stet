@@ -36,19 +36,15 @@ pub spec fn is_weakest_of_circle<T: Key + Copy>(
   is_step_of_circle(finding.statement, no_weaker_than(finding, findings))
 }
 
-// Returns the positions of the findings that are. They have to come strongest first, and be about
-// these items.
+// Returns the positions of the findings that are the weakest step of a circle. They have to come
+// strongest first, and be about these items.
 pub fn weakest_of_circles<T: Key + Copy + Owned>(findings: [Finding<T>], items: Set<T>) -> BitSet {
   claim if is_strongest_first(findings) {
     every at, finding in findings { result.has(at) == is_weakest_of_circle(finding, findings) }
   }
 
   links = links_of(findings, items)
-  prove if is_strongest_first(findings) {
-    every link in links {
-      is_circled(link, links) == is_weakest_of_circle(findings[link.id], findings)
-    }
-  } by {
+  proof if is_strongest_first(findings) {
     prove every link in links {
       is_circled(link, links) == is_weakest_of_circle(findings[link.id], findings)
     } by {

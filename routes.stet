@@ -16,8 +16,6 @@ fn place_of(node: u32, is_strict: Bool) -> Size { 2 * Int(node) + Int(is_strict)
 
 pub type Routes { forward: Exits, backward: Exits }
 
-pub fn Routes.empty() -> Routes { Routes { forward: [], backward: [] } }
-
 // The links have to come in order of their ids.
 pub fn Routes.of(node_count: Size, links: [Link]) -> Routes {
   Routes {

@@ -101,20 +101,6 @@ pub proof fn implies_with_more<T: Key + Copy>(
   claim if implies(fewer, a, b) { implies(more, a, b) }
 }
 
-// Whether the statements lead from a to b, with or without crossing `said` once.
-pub spec fn implies_across<T: Key + Copy>(
-  statements: [Statement<T>],
-  said: Statement<T>,
-  a: T,
-  b: T,
-) -> Bool {
-  implies(statements, a, b)
-    or (implies(statements, a, said.left()) and implies(statements, said.right(), b))
-    or (said is :tied(left, right)
-      and implies(statements, a, right)
-      and implies(statements, left, b))
-}
-
 pub proof fn implies_is_transitive<T: Key + Copy>(statements: [Statement<T>]) {
   claim every a: T { implies(statements, a, a) }
   claim every a: T, b: T, c: T {
@@ -138,45 +124,6 @@ pub proof fn implies_is_transitive<T: Key + Copy>(statements: [Statement<T>]) {
   } by {
     implies_what_was_said(statements, said)
   }
-}
-
-// No chain needs to cross a new statement twice.
-pub proof fn implies_with_one_more<T: Key + Copy>(
-  statements: [Statement<T>],
-  said: Statement<T>,
-  a: T,
-  b: T,
-) {
-  spec more = statements + [said]
-
-  claim implies(more, a, b) == implies_across(statements, said, a, b)
-
-  if implies(more, a, b) {
-    implies_is_transitive(statements)
-    by_induction(more, a, b, item => implies_across(statements, said, a, item))
-  } else {
-    prove every x: T, y: T {
-      if implies(statements, x, y) { implies(more, x, y) }
-    }
-
-    implies_is_transitive(more)
-  }
-}
-
-// A chain of ties would lead both ways.
-pub proof fn one_way_is_strict<T: Key + Copy>(statements: [Statement<T>], a: T, b: T) {
-  require implies(statements, a, b)
-
-  claim implies(statements, b, a) or implies_strictly(statements, a, b)
-
-  implies_is_transitive(statements)
-  by_induction(
-    statements,
-    a,
-    b,
-    item => implies(statements, a, item)
-      and (implies(statements, item, a) or implies_strictly(statements, a, item)),
-  )
 }
 
 pub proof fn on_circle_if_it_leads_back<T: Key + Copy>(
