@@ -152,25 +152,42 @@ The rule is this:
 **Careful: when each judge sees only a few items, many margins are equal, and many pairs end incomparable.** A circle loses all of its steps that are equally weakest, so one whose margins are all 1 leaves nothing. Have the judges see more of the same items, and expect `best()` to list several.
 
 ## Size
-`compare` takes constant time. Ties are cheap, since the cost goes by the number of *groups* of tied items: g groups take about g²/16 bytes, and most other calls take time in proportion to g². On one core, those calls took under a second for 10,000 untied items, up to 17 seconds for 40,000, and 2 seconds for three million items in 300 groups. These can cost more:
-- **`product`, `agreement` and `break_ties`** cost what their result's groups do. A product has a group for each pair of groups, and the other two have at most one for each pair that shares an item. So breaking the ties of three million items in 300 groups, by an unrelated score with 300 values, made 90,000 groups, and took 13 seconds and 1.2 GB.
-- **`distance`** takes time in proportion to g for each pair of groups that shares an item. For three million items and two unrelated scores, that was half a second with 300 groups each, and 5 seconds with 1,000. `==` doesn't have this cost.
-- **`merge`** takes time and memory for each statement. A ranking that didn't come from `of` or `merge` is merged, and quoted in a `Conflict`, by its fewest statements, and m incomparable items stacked above n others need m × n of those. Merging 5,000 above 5,000 took 4 seconds and 2 GB, and 10,000 above 10,000 took 18 seconds and 8.5 GB. A long run of close scores needs many too: the scores 0 to 9,999 with the tolerance 3,333 need 17 million, and merging that ranking took 4 seconds and 1.7 GB.
+All times are for one core, in an optimized build. *Numbers* are Int items, and *texts* are Text items of about 20 bytes. Longer items cost more wherever texts do.
 
-`by_score_within` makes at most one group for each distinct score. It took under 10 ms for 10,000 items, and 3.5 seconds for three million with 10,000 distinct scores.
+`compare` takes constant time. Ties are cheap, since the cost goes by the number of *groups* of tied items: g groups take about g²/16 bytes, and most other calls take time in proportion to g². With numbers or texts, those calls took under a second for 10,000 untied items, and up to 17 seconds for 40,000. For three million items in 300 groups, they took up to 2 seconds with numbers, and 6 with texts. These can cost more:
+- **`product`, `agreement` and `break_ties`** cost what their result's groups do. A product has a group for each pair of groups, and the other two have at most one for each pair that shares an item. So breaking the ties of three million items in 300 groups, by an unrelated score with 300 values, made 90,000 groups. That took 20 seconds with either kind of item, and 1.3 GB with numbers.
+- **`distance`** takes time in proportion to g for each pair of groups that shares an item. For three million numbers or texts and two unrelated scores, that was half a second with 300 groups each, and 3 seconds with 1,000. `==` doesn't have this cost.
+- **`stack_above`** copies both rankings, so a stack that's built a piece at a time pays for all of it at every step. It costs about the same from the top down as from the bottom up. Stacking 10,000 single items took 3 seconds with numbers and up to 5 with texts, and 20,000 numbers took 20 to 30 seconds. `by_score` makes such a list in one step.
+- **`merge`** takes time and memory for each statement, which holds copies of its two items. A ranking that didn't come from `of` or `merge` is merged, and quoted in a `Conflict`, by its fewest statements. m incomparable items stacked above n others need m × n of those, and a long run of close scores needs many too:
 
-A pool's cost goes by pairs of *items*, tied or not. It takes time for every pair in each ranking, about 600 bytes for each pair that has a finding, and up to n²/4 bytes for n items in all. Each `circle_for` is a new search through the findings. These are for rankings in random orders, with weights of up to a billion and items that are texts of about 20 bytes, on one core:
+| Merging one statement into | Statements | With numbers | With texts |
+|-|-|-|-|
+| The scores 0 to 9,999, with the tolerance 3,333 | 17 million | 3 s and 1.4 GB | 10 s and 6 GB |
+| 5,000 items above 5,000 | 25 million | 4 s and 2.1 GB | 17 s and 9.3 GB |
+| 10,000 items above 10,000 | 100 million | 20 s and 8.5 GB | Not run, but expect 37 GB |
 
-| Rankings | Pooling | `overruled` | One `circle_for` | Memory |
-|-|-|-|-|-|
-| 10,000 of the same 50 items | 0.2 s | under 1 ms | under 1 ms | 110 MB |
-| 20 of the same 500 items | 0.1 s | 10 ms | 40 ms | 70 MB |
-| 20 of the same 2,000 items | 3.5 s | 0.4 s | 1 s | 1 GB |
-| 20 that each have 500 of 10,000 items | 1 s | 0.2 s | 0.9 s | 1.4 GB |
-| 10,000 that each have 50 of 1,000 items | 1.2 s | 0.1 s | 0.2 s | 280 MB |
-| 10,000 that each have 50 of 10,000 items | 8 s | 2.5 s | 5 s | 5.9 GB |
+`by_score_within` makes at most one group for each distinct score. With numbers or texts, it took under 10 ms for 10,000 items, and up to 4 seconds for three million with 10,000 distinct scores.
 
-`of` and `merge` panic beyond 2^30 items or statements, where a tie counts as two. So does a pool beyond that many findings, and `circle_for` beyond half as many.
+A pool's cost goes by the pairs of *items* that each ranking has a view on, whether that's a preference or a tie, and stated or implied. How far the rankings agree matters little. A pair that has a finding takes 300 to 600 bytes with texts, and about half that with numbers. The result costs what any ranking does.
+
+Pairs with no view aren't paid for, though each item that a ranking lists is. 1,000 rankings that each state one preference, and list the same 10,000 numbers, were pooled in under a second.
+
+Each `circle_for` searches from both ends of its finding, until the two searches meet. A circle of a few steps takes microseconds, so a report of all that was overruled costs about that much for each finding. A long circle can take up to a pass through all the findings: those of about nine steps, among 1.8 million findings, took 0.4 ms each.
+
+These are for texts, with weights of up to a billion. The rankings are in random orders, except in the last row.
+
+| Rankings | Pairs | Pooling | Memory | Overruled | `overruled` | Each `circle_for` |
+|-|-|-|-|-|-|-|
+| 10,000 of the same 50 items | 12 million | 0.3 s | 110 MB | 400 | under 1 ms | under 3 µs |
+| 20 of the same 500 items | 2.5 million | 0.1 s | 40 MB | 50,000 | 10 ms | 5 µs |
+| 20 of the same 2,000 items | 40 million | 4 s | 600 MB | 940,000 | 0.4 s | 10 µs |
+| 20 that each have 500 of 10,000 items | 2.5 million | 1 s | 820 MB | 2.2 million | 0.4 s | 15 µs |
+| 10,000 that each have 50 of 1,000 items | 12 million | 1.5 s | 270 MB | 430,000 | 0.1 s | 5 µs |
+| 10,000 that each have 50 of 10,000 items | 12 million | 8 s | 3.6 GB | 10 million | 2.7 s | 10 µs |
+| 40,000 that each have 10 of 40,000 items | 1.8 million | 1.5 s | 750 MB | 1.6 million | 0.4 s | 20 µs |
+| The same, but they mostly agree | 1.8 million | 4 s | 1.1 GB | 8 | 0.3 s | under 0.2 ms |
+
+`of` and `merge` panic beyond 2^30 items or statements, where a tie counts as two. So can a pool beyond that many findings.
 
 ## What's proved
 The rules in this section and the next share these limits:
@@ -197,7 +214,7 @@ The claims stand at the top of each function, proved.stet has the laws that rela
 - A pool's tallies, its findings and the ones that it sets aside are exactly as the rule says. The findings that remain never contradict each other.
 
 ## What's checked on every call
-`of`, `merge` and a pool get their groups of tied items, and their circles, from searches in Stet's graph library that aren't proved. So each call checks the search's answer, and panics sooner than break one of these rules. It's proved that a call which passes its checks keeps the rules. That the checks always pass is only tested.
+`of`, `merge` and a pool get their groups of tied items, and their circles, from searches that aren't proved, most of them in Stet's graph library. So each call checks the search's answer, and panics sooner than break one of these rules. It's proved that a call which passes its checks keeps the rules. That the checks always pass is only tested.
 - A ranking from `of` has just the items that were listed or mentioned, and holds every statement. It holds nothing that doesn't follow from them, so a gap is never reported as a tie or a preference.
 - A merge has just the items of both rankings, keeps every preference and tie of both, and adds only what follows.
 - `of` is refused only if no ranking could hold all of the statements, and `merge` only if none could keep both rankings.
@@ -219,4 +236,4 @@ These are tested on generated rankings of up to seven items, and the first two a
 - A pool's circle is a shortest one. A preference's passes no item twice, and a tie's passes no item or tie more than twice.
 - `overruled` lists no finding twice.
 
-Examples test the text of a refusal and of a pool's circle, items that are records, and that `by_score` and `by_score_within` score each item once. Except for `fewest_statements`, it's only tested that calls don't panic. The tests compare each operation with a slow, plain model (tests/model.tests and tests/panel.tests), and test/large.stet runs most of them on 10,000 untied items, or up to 500,000 with ties, with a limit on each call's time. test/pools.stet pools 10,000 rankings of 50 items, and 20 of 500.
+Examples test the text of a refusal and of a pool's circle, items that are records, and that `by_score` and `by_score_within` score each item once. Except for `fewest_statements`, it's only tested that calls don't panic. The tests compare each operation with a slow, plain model (tests/model.tests and tests/panel.tests), and test/large.stet runs most of them on 10,000 untied items, or up to 500,000 with ties, with a limit on each call's time. It also builds stacks of thousands of pieces from both ends. With the same limit, test/pools.stet pools 10,000 rankings of 50 items, 20 of 500, and voters with few views on 10,000 items, and asks for tens of thousands of circles. test/contests.sh pools 40,000 judges of 40,000 items, who agree, tie and dissent in several ways.
