@@ -236,4 +236,16 @@ These are tested on generated rankings of up to seven items, and the first two a
 - A pool's circle is a shortest one. A preference's passes no item twice, and a tie's passes no item or tie more than twice.
 - `overruled` lists no finding twice.
 
-Examples test the text of a refusal and of a pool's circle, items that are records, and that `by_score` and `by_score_within` score each item once. Except for `fewest_statements`, it's only tested that calls don't panic. The tests compare each operation with a slow, plain model (tests/model.tests and tests/panel.tests), and test/large.stet runs most of them on 10,000 untied items, or up to 500,000 with ties, with a limit on each call's time. It also builds stacks of thousands of pieces from both ends. With the same limit, test/pools.stet pools 10,000 rankings of 50 items, 20 of 500, and voters with few views on 10,000 items, and asks for tens of thousands of circles. test/contests.sh pools 40,000 judges of 40,000 items, who agree, tie and dissent in several ways.
+Examples test the text of a refusal and of a pool's circle, items that are records, and that `by_score` and `by_score_within` score each item once. Except for `fewest_statements`, it's only tested that calls don't panic. The tests compare each operation with a slow, plain model (in test/models/), and test/large.stet runs most of them on 10,000 untied items, or up to 500,000 with ties, with a limit on each call's time. It also builds stacks of thousands of pieces from both ends. With the same limit, test/pools.stet pools 10,000 rankings of 50 items, 20 of 500, and voters with few views on 10,000 items, and asks for tens of thousands of circles. test/contests.sh pools 40,000 judges of 40,000 items, who agree, tie and dissent in several ways.
+
+## Where the tests are
+`stet test` runs the tests, and `--scripts` adds the timed ones. They're all in test/, except that demo/main.tests checks what the demo prints.
+
+| In test/ | What it holds |
+|-|-|
+| stating, tolerance, reading, distance, combining, merging, breaking_ties and pooling.tests | Examples of the public calls, and comparisons with the models on generated input. |
+| laws.tests | The rules that relate several calls. |
+| dozens.tests | Comparisons on 90 items, which is more than the models take. |
+| models/ | The slow, plain ranking and pool that answers are compared with, and their generated inputs. |
+| private/ | Tests of the private modules, each named for its module. |
+| large.stet, pools.stet and contests.sh | The scripts that check answers and times on large inputs. timed/ has their timer and the rest of their code. |

@@ -3,7 +3,8 @@
 
 import preferences { Ranking, Statement }
 import random
-import ./timing { check, numbers }
+import ./timed/items { numbers }
+import ./timed/timer { check }
 
 const distinct_count = 10_000
 const tied_count = 500_000

@@ -2,7 +2,9 @@
 
 import preferences { Pool, Ranking, Statement, Tally, Vote }
 import random
-import ./timing { check, check_pool, numbers }
+import ./timed/items { numbers }
+import ./timed/pool_check { check_pool }
+import ./timed/timer { check }
 
 // A circle should cost what its own search passes, and not what the whole pool holds.
 const explained_count = 5_000

@@ -1,9 +1,10 @@
 // Pools the judges of contests with many entries, checks the answers and the times, and prints the
-// times.
+// times. test/contests.sh runs it.
 
 import preferences { Finding, Pool, Ranking, Statement, Vote }
 import random
-import /test/timing { check, check_pool }
+import ./pool_check { check_pool }
+import ./timer { check }
 
 const entrant_count = 40_000
 
@@ -74,7 +75,7 @@ fn check_drawn_contests() {
   }
 }
 
-fn main() {
+pub fn check_all() {
   check_contests()
   check_drawn_contests()
 }

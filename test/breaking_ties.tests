@@ -1,7 +1,7 @@
 // Which ties a tie-breaker settles, which it keeps, and which become gaps.
 
 import preferences { Ranking }
-import ./model { Model, Person, all_items, all_pairs, expect_same }
+import ../test/models/model { Model, Person, all_items, all_pairs, expect_same }
 
 fn all_tied(items: [Text]) -> Ranking<Text> { Ranking<Text>.by_score(items, _ => 0) }
 

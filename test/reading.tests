@@ -1,6 +1,6 @@
 import preferences { Ranking }
-import ./history { History }
-import ./model { Item, Person, all_pairs, model_of }
+import ../test/models/history { History }
+import ../test/models/model { Item, Person, all_pairs, model_of }
 
 test "an item's tier is set by the longest chain above it" {
   ranking = Ranking<Text>.of(

@@ -1,6 +1,8 @@
 import preferences { Ranking, Statement }
-import ./history { Step, stated_by }
-import ./model { Item, Person, all_items, expect_circle, expect_same, is_consistent, model_of }
+import ../test/models/history { Step, stated_by }
+import ../test/models/model {
+  Item, Person, all_items, expect_circle, expect_same, is_consistent, model_of,
+}
 
 fn merged(first: Ranking<Item>?, second: Ranking<Item>?) -> Ranking<Item>? {
   (try first).merge(try second) catch _ { return none }

@@ -1,3 +1,6 @@
+import /link { Link }
+import /components { leaders_of }
+
 type Node = u32 where it <= 7
 data Drawn { from: Node, to: Node, is_late: Bool }
 

@@ -1,4 +1,6 @@
 import random
+import /link { Link }
+import /routes { Routes }
 
 // The fewest links that lead from one node to the other, by trying every walk of each length.
 fn fewest_links(links: [Link], from: u32, to: u32, needs_strict: Bool) -> Int? {

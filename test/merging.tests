@@ -1,6 +1,8 @@
 import preferences { Citation, Conflict, Ranking, Statement }
-import ./history { History }
-import ./model { Item, Person, expect_circle, expect_same, is_consistent, model_of, was_said }
+import ../test/models/history { History }
+import ../test/models/model {
+  Item, Person, expect_circle, expect_same, is_consistent, model_of, was_said,
+}
 
 test "a merge holds what neither ranking implies alone" {
   ann = Ranking<Text>.of([:better("a", "b"), :tied("c", "d")], items: ["z"])

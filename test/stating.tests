@@ -1,5 +1,7 @@
 import preferences { Contradiction, Ranking, Statement }
-import ./model { Item, Model, Person, expect_circle, expect_same, is_consistent, was_said }
+import ../test/models/model {
+  Item, Model, Person, expect_circle, expect_same, is_consistent, was_said,
+}
 
 test "a ranking holds what its statements imply" {
   drinks =

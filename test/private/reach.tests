@@ -1,4 +1,7 @@
-import ./statement { Statement }
+import bitset { BitSet }
+import /finding { Finding }
+import /reach { weakest_of_circles }
+import /statement { Statement }
 
 type Item = Int where 0 <= it <= 5
 type Margin = Int where 1 <= it <= 8

@@ -1,3 +1,5 @@
+import /order { Order }
+
 test "a new group beats all that the groups below it beat" {
   var order = Order.new()
   order.push([])

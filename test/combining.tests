@@ -1,5 +1,5 @@
 import preferences { Overlap, Ranking }
-import ./model { Item, Model, Person, all_items, all_pairs, expect_same }
+import ../test/models/model { Item, Model, Person, all_items, all_pairs, expect_same }
 
 test "an agreement keeps what both imply, though neither stated it" {
   ann = Ranking<Text>.of([:better("a", "b"), :better("b", "z"), :tied("z", "y")])

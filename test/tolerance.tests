@@ -1,6 +1,6 @@
 import preferences { InvalidTolerance, Ranking }
 import random
-import ./model { Item, all_items, all_pairs, expect_same, model_within }
+import ../test/models/model { Item, all_items, all_pairs, expect_same, model_within }
 
 fn within(scores: [(Text, Int)], tolerance: Int) -> Ranking<Text> {
   by_name = Map<Text, Int>.of_pairs(copy scores)

@@ -1,8 +1,8 @@
 import preferences { Finding, InvalidWeight, Pool, Ranking, Statement, Tally, Vote }
 import random
-import ./history { History }
-import ./model { Person, all_pairs, expect_same, was_said }
-import ./panel { drawn_panel, is_weaker, shortest_circle, standing_among }
+import ../test/models/history { History }
+import ../test/models/model { Person, all_pairs, expect_same, was_said }
+import ../test/models/panel { drawn_panel, is_weaker, shortest_circle, standing_among }
 
 // Reads a ranking such as "a > b ~ c".
 fn ranking_of(line: Str) -> Ranking<Text> {
