@@ -10,6 +10,22 @@ fn scored(scores: [(Text, Int)]) -> Ranking<Text> {
   Ranking<Text>.by_score(score_of.keys(), item => score_of[item])
 }
 
+test "a tie-breaker settles ties, and leaves preferences and gaps alone" {
+  taste = Ranking<Text>.of([:tied("a", "b"), :better("b", "c")], items: ["d"])
+  price =
+    Ranking<Text>.of([:better("d", "c"), :better("c", "b"), :better("b", "a"), :better("a", "e")])
+  both = taste.break_ties(price)
+  expect both.prefers("b", "a") and both.prefers("a", "c")
+  expect both.compare("d", "a") == :incomparable and not both.has("e")
+}
+
+test "a tie stands if the tie-breaker has neither item, and is a gap if it touches just one" {
+  taste = Ranking<Int>.of([:tied(1, 2), :tied(2, 3), :tied(3, 4)])
+  both = taste.break_ties(Ranking<Int>.of([:better(1, 2)]))
+  expect both.prefers(1, 2) and both.ties(3, 4)
+  expect both.compare(each(1, 2), each(3, 4)) == :incomparable
+}
+
 test "a preference over an outsider leaves a tie alone" {
   broken = all_tied(["a", "b"]).break_ties(Ranking<Text>.of([:better("a", "z")]))
   expect broken.items() == ["a", "b"] and broken.ties("a", "b")
@@ -70,6 +86,10 @@ test "tie-breakers with gaps apply in the order in which they're given" {
   last = scored([("a", 3), ("b", 2), ("c", 1)])
   expect first.break_ties(silent).break_ties(last) == last
   expect first.break_ties(silent.break_ties(last)) == first
+}
+
+test "breaking ties does what the model does" (ann: Person, bob: Person) {
+  expect_same(ann.ranking().break_ties(bob.ranking()), ann.model().break_ties(bob.model()))
 }
 
 // Generated statements seldom make a large group, so these groups come from two or three scores.

@@ -1,3 +1,5 @@
+// Agreements, products, stacks and filters.
+
 import preferences { Overlap, Ranking }
 import ../test/models/model { Item, Model, Person, all_items, all_pairs, expect_same }
 
@@ -27,26 +29,6 @@ test "an agreement has just the verdicts that both models give" (ann: Person, bo
     is_shared = first.compare(a, b) == second.compare(a, b)
     expect some(verdict) == if is_shared { first.compare(a, b) } else { :incomparable }
   }
-}
-
-test "a tie-breaker settles ties, and leaves preferences and gaps alone" {
-  taste = Ranking<Text>.of([:tied("a", "b"), :better("b", "c")], items: ["d"])
-  price =
-    Ranking<Text>.of([:better("d", "c"), :better("c", "b"), :better("b", "a"), :better("a", "e")])
-  both = taste.break_ties(price)
-  expect both.prefers("b", "a") and both.prefers("a", "c")
-  expect both.compare("d", "a") == :incomparable and not both.has("e")
-}
-
-test "a tie stands if the tie-breaker has neither item, and is a gap if it touches just one" {
-  taste = Ranking<Int>.of([:tied(1, 2), :tied(2, 3), :tied(3, 4)])
-  both = taste.break_ties(Ranking<Int>.of([:better(1, 2)]))
-  expect both.prefers(1, 2) and both.ties(3, 4)
-  expect both.compare(each(1, 2), each(3, 4)) == :incomparable
-}
-
-test "breaking ties does what the model does" (ann: Person, bob: Person) {
-  expect_same(ann.ranking().break_ties(bob.ranking()), ann.model().break_ties(bob.model()))
 }
 
 test "a product ranks pairs, and has no view on a trade-off" {

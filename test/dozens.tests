@@ -1,5 +1,6 @@
-// The model has only seven items. These rankings have long chains, many circles at once, and more
-// groups than one word of a BitSet holds, which tries the checks on the graph library's searches.
+// Rankings, stacks and pools of 90 items, for what the models' seven items are too few to show:
+// long chains, many circles at once, more groups than one word of a BitSet holds, and votes that
+// have a view on few of their pairs.
 
 import preferences { Pool, Ranking, Statement, Tally, Vote }
 import random
