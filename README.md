@@ -246,6 +246,7 @@ Examples test the text of a refusal and of a pool's circle, items that are recor
 | stating, tolerance, reading, distance, combining, merging, breaking_ties and pooling.tests | Examples of the public calls, and comparisons with the models on generated input. |
 | laws.tests | The rules that relate several calls. |
 | dozens.tests | Comparisons on 90 items, which is more than the models take. |
+| helpers.tests | Short ways to write an example's ranking, and to read its refusal. |
 | models/ | The slow, plain ranking and pool that answers are compared with, and their generated inputs. |
 | private/ | Tests of the private modules, each named for its module. |
 | large.stet, pools.stet and contests.sh | The scripts that check answers and times on large inputs. timed/ has their timer and the rest of their code. |

@@ -1,14 +1,10 @@
 // Which ties a tie-breaker settles, which it keeps, and which become gaps.
 
 import preferences { Ranking }
-import ../test/models/model { Model, Person, all_items, all_pairs, expect_same }
+import ./helpers { scored }
+import ./models/model { Model, Person, all_items, all_pairs, expect_same }
 
 fn all_tied(items: [Text]) -> Ranking<Text> { Ranking<Text>.by_score(items, _ => 0) }
-
-fn scored(scores: [(Text, Int)]) -> Ranking<Text> {
-  score_of = Map.of_pairs(scores)
-  Ranking<Text>.by_score(score_of.keys(), item => score_of[item])
-}
 
 test "a tie-breaker settles ties, and leaves preferences and gaps alone" {
   taste = Ranking<Text>.of([:tied("a", "b"), :better("b", "c")], items: ["d"])

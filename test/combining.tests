@@ -1,7 +1,8 @@
 // Agreements, products, stacks and filters.
 
 import preferences { Overlap, Ranking }
-import ../test/models/model { Item, Model, Person, all_items, all_pairs, expect_same }
+import ./helpers { refusal_text }
+import ./models/model { Item, Model, Person, all_items, all_pairs, expect_same }
 
 test "an agreement keeps what both imply, though neither stated it" {
   ann = Ranking<Text>.of([:better("a", "b"), :better("b", "z"), :tied("z", "y")])
@@ -64,13 +65,9 @@ test "a stack puts all of one ranking above all of another, and keeps their gaps
 test "a stack is refused with the items that both rankings have" {
   upper = Ranking<Int>.of([:better(1, 2), :better(2, 3)])
   lower = Ranking<Int>.of([:better(3, 4), :tied(4, 1)])
-  _ = upper.stack_above(lower) catch refusal {
-    expect refusal == Overlap { items: [1, 3] }
-    expect "{refusal}" == "these items can't be stacked above themselves: 1, 3"
-    return
-  }
-
-  expect false
+  expect upper.stack_above(lower) fails Overlap { items: [1, 3] }
+  expect refusal_text(() => upper.stack_above(lower))
+    == "these items can't be stacked above themselves: 1, 3"
 }
 
 test "a stack does what the model does" (ann: Person, bob: Person, split: Item) {

@@ -1,5 +1,5 @@
 import preferences { Ranking, Statement }
-import ../test/models/model { Person }
+import ./models/model { Person }
 
 fn of_two(statements: [Statement<Int>]) -> Ranking<Int> { Ranking.of(statements, items: [1, 2]) }
 

@@ -1,6 +1,6 @@
 import preferences { Ranking, Statement }
-import ../test/models/history { Step, stated_by }
-import ../test/models/model {
+import ./models/history { Step, stated_by }
+import ./models/model {
   Item, Person, all_items, expect_circle, expect_same, is_consistent, model_of,
 }
 

@@ -1,6 +1,7 @@
 import preferences { Citation, Conflict, Ranking, Statement }
-import ../test/models/history { History }
-import ../test/models/model {
+import ./helpers { refusal_text }
+import ./models/history { History }
+import ./models/model {
   Item, Person, expect_circle, expect_same, is_consistent, model_of, was_said,
 }
 
@@ -23,28 +24,23 @@ test "a tie contradicts a strict preference" {
   }
 }
 
-fn refusal_text(first: Ranking<Text>, second: Ranking<Text>) -> Text? {
-  _ = first.merge(second) catch refusal { return "{refusal}" }
-  none
-}
-
 test "a refusal quotes what was said, even after an earlier merge" {
   ann = Ranking<Text>.of([:tied("a", "b"), :better("b", "c")])
   bob = Ranking<Text>.of([:better("c", "d"), :better("x", "y")])
   cat = Ranking<Text>.of([:better("d", "a"), :tied("b", "a")])
-  expect refusal_text(ann.merge(bob), cat)
+  expect refusal_text(() => ann.merge(bob).merge(cat))
     == "the rankings contradict each other: b > c (first), c > d (first), d > a (second), a ~ b (both)"
 }
 
 test "a ranking that nobody stated is quoted by its fewest statements" {
   stack = Ranking<Text>.of([:better("a", "b")]).stack_above(Ranking<Text>.of([], items: ["c"]))
-  expect refusal_text(stack, Ranking<Text>.of([:better("c", "a")]))
+  expect refusal_text(() => stack.merge(Ranking<Text>.of([:better("c", "a")])))
     == "the rankings contradict each other: a > b (first), b > c (first), c > a (second)"
 }
 
 test "a second ranking that nobody stated is quoted by its fewest statements too" {
   sizes = Ranking<Text>.by_score(["fig", "yam", "pear"], word => word.size)
-  expect refusal_text(Ranking<Text>.of([:better("yam", "pear")]), sizes)
+  expect refusal_text(() => Ranking<Text>.of([:better("yam", "pear")]).merge(sizes))
     == "the rankings contradict each other: yam > pear (first), pear > fig (second), fig ~ yam (second)"
 }
 

@@ -1,8 +1,9 @@
 import preferences { Finding, InvalidWeight, Pool, Ranking, Statement, Tally, Vote }
 import random
-import ../test/models/history { History }
-import ../test/models/model { Person, all_pairs, expect_same, was_said }
-import ../test/models/panel { drawn_panel, is_weaker, shortest_circle, standing_among }
+import ./helpers { refusal_text }
+import ./models/history { History }
+import ./models/model { Person, all_pairs, expect_same, was_said }
+import ./models/panel { drawn_panel, is_weaker, shortest_circle, standing_among }
 
 // Reads a ranking such as "a > b ~ c".
 fn ranking_of(line: Str) -> Ranking<Text> {
@@ -179,13 +180,9 @@ test "only an overruled finding has a circle" {
 }
 
 test "a merge quotes a pool's result by its fewest statements" {
-  _ = pool_of("a > b > c").ranking.merge(ranking_of("c > a")) catch refusal {
-    expect "{refusal}"
-      == "the rankings contradict each other: a > b (first), b > c (first), c > a (second)"
-    return
-  }
-
-  expect false
+  (pooled, other) = (pool_of("a > b > c").ranking, ranking_of("c > a"))
+  expect refusal_text(() => pooled.merge(other))
+    == "the rankings contradict each other: a > b (first), b > c (first), c > a (second)"
 }
 
 test "the result and the overruled findings are those of the model" (seed: Int) {

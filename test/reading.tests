@@ -1,6 +1,6 @@
 import preferences { Ranking }
-import ../test/models/history { History }
-import ../test/models/model { Item, Person, all_pairs, model_of }
+import ./models/history { History }
+import ./models/model { Item, Person, all_pairs, model_of }
 
 test "an item's tier is set by the longest chain above it" {
   ranking = Ranking<Text>.of(

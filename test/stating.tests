@@ -1,7 +1,6 @@
 import preferences { Contradiction, Ranking, Statement }
-import ../test/models/model {
-  Item, Model, Person, expect_circle, expect_same, is_consistent, was_said,
-}
+import ./helpers { refusal_text }
+import ./models/model { Item, Model, Person, expect_circle, expect_same, is_consistent, was_said }
 
 test "a ranking holds what its statements imply" {
   drinks =
@@ -43,12 +42,8 @@ test "an item can be tied with itself, but can't beat itself" {
 }
 
 test "a contradiction reads as a sentence" {
-  _ = Ranking<Text>.of([:better("a", "b"), :tied("a", "b")]) catch refusal {
-    expect "{refusal}" == "these statements go round in a circle: a > b, b ~ a"
-    return
-  }
-
-  expect false
+  expect refusal_text(() => Ranking<Text>.of([:better("a", "b"), :tied("a", "b")]))
+    == "these statements go round in a circle: a > b, b ~ a"
 }
 
 test "a ranking holds what the model does, and no more" (person: Person) {

@@ -1,14 +1,10 @@
 import preferences { InvalidTolerance, Ranking }
 import random
-import ../test/models/model { Item, all_items, all_pairs, expect_same, model_within }
-
-fn within(scores: [(Text, Int)], tolerance: Int) -> Ranking<Text> {
-  by_name = Map<Text, Int>.of_pairs(copy scores)
-  Ranking<Text>.by_score_within(by_name.keys(), name => by_name[name], tolerance)
-}
+import ./helpers { refusal_text, scored }
+import ./models/model { Item, all_items, all_pairs, expect_same, model_within }
 
 test "close scores tie, so that a tie-breaker gets its say" {
-  battery = within([("a", 601), ("b", 600), ("c", 540)], 5)
+  battery = scored([("a", 601), ("b", 600), ("c", 540)], within: 5)
   expect battery.ties("a", "b") and battery.prefers("a", "c") and battery.prefers("b", "c")
   expect battery.best() == ["a", "b"]
 
@@ -17,59 +13,58 @@ test "close scores tie, so that a tie-breaker gets its say" {
 }
 
 test "a lead of just the tolerance is a tie" {
-  expect within([("a", 10), ("b", 7)], 3).ties("a", "b")
-  expect within([("a", 10), ("b", 7)], 2).prefers("a", "b")
+  expect scored([("a", 10), ("b", 7)], within: 3).ties("a", "b")
+  expect scored([("a", 10), ("b", 7)], within: 2).prefers("a", "b")
 }
 
 test "the tolerance 0 gives the ranking by score" {
   by_score = Ranking<Text>.by_score(["a", "b", "c"], name => if name == "c" { 1 } else { 2 })
-  expect within([("a", 2), ("b", 2), ("c", 1)], 0) == by_score
+  expect scored([("a", 2), ("b", 2), ("c", 1)], within: 0) == by_score
 }
 
-test "no items give an empty ranking" { expect within([], 5).items().is_empty() }
+test "no items give an empty ranking" { expect scored([], within: 5).items().is_empty() }
 
 test "a negative tolerance is refused, even with no items" {
-  expect within([("a", 2), ("b", 2), ("c", 1)], -1) fails InvalidTolerance { tolerance: -1 }
-  expect within([], -1) fails InvalidTolerance { tolerance: -1 }
+  expect scored([("a", 2), ("b", 2), ("c", 1)], within: -1) fails InvalidTolerance { tolerance: -1 }
+  expect scored([], within: -1) fails InvalidTolerance { tolerance: -1 }
 }
 
 test "a refusal reads as a sentence, and comes before any item is scored" {
-  var scored = List<Int>()
-  _ = Ranking<Int>.by_score_within([1, 2], item => {
-    scored.push(item)
-    item
-  }, -7) catch refusal {
-    expect "{refusal}" == "the tolerance is -7, but it has to be 0 or more"
-    expect scored.is_empty()
-    return
-  }
+  var calls = List<Int>()
+  refusal = refusal_text(
+    () => Ranking<Int>.by_score_within([1, 2], item => {
+      calls.push(item)
+      item
+    }, -7)
+  )
 
-  expect false
+  expect refusal == "the tolerance is -7, but it has to be 0 or more"
+  expect calls.is_empty()
 }
 
 test "each distinct item is scored once, and listed where it was first met" {
   scores = Map<Text, Int>.of_pairs([("a", 3), ("b", -1), ("c", -18), ("d", -20)])
-  var scored = List<Text>()
+  var calls = List<Text>()
   ranking = Ranking<Text>.by_score_within(["d", "a", "c", "b", "a"], name => {
-    scored.push(name)
+    calls.push(name)
     scores[name]
   }, 4)
 
-  expect scored == ["d", "a", "c", "b"] and ranking.items() == scored
+  expect calls == ["d", "a", "c", "b"] and ranking.items() == calls
   expect ranking.tiers() == [["a", "b"], ["d", "c"]]
   expect ranking.ties("a", "b") and ranking.ties("d", "c")
 }
 
 test "scores can be any distance apart" {
   (top, bottom) = (Int.max_value(), Int.min_value())
-  expect within([("a", top), ("b", bottom)], each(1, top)).prefers("a", "b")
-  expect within([("a", top), ("b", 0)], top).ties("a", "b")
-  expect within([("a", -1), ("b", bottom)], top).ties("a", "b")
-  expect within([("a", 0), ("b", bottom)], top).prefers("a", "b")
+  expect scored([("a", top), ("b", bottom)], within: each(1, top)).prefers("a", "b")
+  expect scored([("a", top), ("b", 0)], within: top).ties("a", "b")
+  expect scored([("a", -1), ("b", bottom)], within: top).ties("a", "b")
+  expect scored([("a", 0), ("b", bottom)], within: top).prefers("a", "b")
 }
 
 test "a score that's close to two that are far apart is tied with neither" {
-  ranking = within([("a", 10), ("b", 7), ("c", 4)], 3)
+  ranking = scored([("a", 10), ("b", 7), ("c", 4)], within: 3)
   expect ranking.prefers("a", "c")
   expect ranking.compare("a", "b") == :incomparable and ranking.compare("b", "c") == :incomparable
   expect ranking.tiers() == [["a", "b"], ["c"]]
@@ -79,7 +74,8 @@ test "a score that's close to two that are far apart is tied with neither" {
 }
 
 test "a run of close scores keeps the ties that it can, and doesn't disturb others" {
-  ranking = within([("a", 11), ("b", 10), ("c", 8), ("d", 8), ("e", 5), ("f", 1), ("g", 0)], 3)
+  ranking =
+    scored([("a", 11), ("b", 10), ("c", 8), ("d", 8), ("e", 5), ("f", 1), ("g", 0)], within: 3)
   expect ranking.tied_groups() == [["a", "b"], ["c", "d"], ["e"], ["f", "g"]]
   expect ranking.prefers("b", "e") and ranking.prefers("e", "f")
 }
