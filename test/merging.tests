@@ -1,9 +1,7 @@
-import preferences { Citation, Conflict, Ranking, Statement }
+import preferences { Citation, Conflict, Ranking }
 import ./helpers { refusal_text }
-import ./models/history { History }
-import ./models/model {
-  Item, Person, expect_circle, expect_same, is_consistent, model_of, was_said,
-}
+import ./models/history { History, Made, stated_by }
+import ./models/model { all_items, expect_circle, expect_same, is_consistent, model_of, was_said }
 
 test "a merge holds what neither ranking implies alone" {
   ann = Ranking<Text>.of([:better("a", "b"), :tied("c", "d")], items: ["z"])
@@ -50,39 +48,10 @@ test "merging a ranking with itself again and again doesn't make it grow" {
   expect ranking.tiers() == [[1], [2, 3]]
 }
 
-test "a merge does what the model does, or cites a circle" (
-  ann: Person,
-  bob: Person,
-  is_derived: Bool,
-) {
-  // Agreeing with itself changes nothing but the statements that a ranking is quoted by.
-  first = if is_derived { ann.ranking().agreement(ann.ranking()) } else { ann.ranking() }
-  second = bob.ranking()
-  said = ann.statements() + bob.statements()
-  merged = first.merge(second) catch refusal {
-    expect not is_consistent(said)
-    expect_circle(refusal.circle.map(step => step.statement))
-    quoted = if is_derived { first.fewest_statements() } else { ann.statements() }
-    for step in refusal.circle {
-      expect was_said(step.statement, quoted) == (step.source != :second)
-      expect was_said(step.statement, bob.statements()) == (step.source != :first)
-    }
-
-    return
-  }
-
-  expect is_consistent(said)
-  expect_same(merged, model_of(said, ann.shown + bob.shown))
-}
-
-test "a merge does what the model does, however its two rankings were made" (
-  ann: History,
-  bob: History,
-) {
-  (first, second) = (ann.made(), bob.made())
-  expected = first.model.merge(second.model)
+fn expect_merge_as_modeled(first: Made, second: Made) {
+  (said, modeled) = (first.quoted + second.quoted, first.model.merge(second.model))
   merged = first.ranking.merge(second.ranking) catch refusal {
-    expect expected is none
+    expect modeled is none and not is_consistent(said)
     expect_circle(refusal.circle.map(step => step.statement))
     for step in refusal.circle {
       expect was_said(step.statement, first.quoted) == (step.source != :second)
@@ -92,6 +61,26 @@ test "a merge does what the model does, however its two rankings were made" (
     return
   }
 
-  expect expected is not none
-  if expected is some(both) { expect_same(merged, both) }
+  items = all_items().filter(item => first.model.has(item) or second.model.has(item))
+  both = model_of(said, items)
+  expect modeled == both and is_consistent(said)
+  expect_same(merged, both)
+}
+
+test "a merge does what the model does or cites a circle, however its two rankings were made" (
+  ann: History,
+  bob: History,
+) {
+  expect_merge_as_modeled(ann.made(), bob.made())
+
+  // Few histories have no steps, so the rankings that they start from are merged too.
+  (first, second) = (stated_by(ann.start), stated_by(bob.start))
+  expect_merge_as_modeled(first, second)
+
+  // Agreeing with itself changes nothing but the statements that a ranking is quoted by.
+  derived = first.ranking.agreement(first.ranking)
+  expect_merge_as_modeled(
+    Made { ..first, ranking: derived, quoted: derived.fewest_statements() },
+    second,
+  )
 }
