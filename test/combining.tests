@@ -42,6 +42,19 @@ test "a product ranks pairs, and has no view on a trade-off" {
   expect trips.compare(("window", 1), ("aisle", 0)) == :incomparable
 }
 
+test "a merge can settle a product's trade-off, but can't undo its preferences" {
+  product = Ranking<Text>.of([:better("a", "b")]).product(Ranking<Int>.of([:better(1, 2)]))
+  expect product.tiers() == [[("a", 1)], [("a", 2), ("b", 1)], [("b", 2)]]
+
+  settled = product.merge(Ranking<(Text, Int)>.of([:better(("b", 1), ("a", 2))]))
+  expect settled.tiers() == [[("a", 1)], [("b", 1)], [("a", 2)], [("b", 2)]]
+  expect settled.distance(product) == 1
+
+  expect refusal_text(() => product.merge(Ranking<(Text, Int)>.of([:tied(("b", 1), ("a", 1))])))
+    == "the rankings contradict each other: "
+      + `("a", 1) > ("b", 1) (first), ("b", 1) ~ ("a", 1) (second)`
+}
+
 test "a product has a fact where both models have one" (ann: Person, bob: Person) {
   product = ann.ranking().product(bob.ranking())
   (first, second) = (ann.model(), bob.model())
@@ -83,6 +96,14 @@ test "a filter keeps what was implied through the items that it drops" {
   left =
     Ranking<Int>.of([:better(0, 1), :better(1, 2), :better(2, 3)]).filter(item => item % 2 == 1)
   expect left.best() == [1] and left.fewest_statements() == [:better(1, 3)]
+}
+
+test "a filter that keeps nothing gives the empty ranking" {
+  ranking = Ranking<Text>.of([:better("a", "b")])
+  empty = ranking.filter(_ => false)
+  expect empty == Ranking<Text>.of([]) and empty.distance(ranking) == 3
+  expect ranking.product(empty).items().is_empty()
+  expect empty.stack_above(ranking) == ranking and ranking.stack_above(empty) == ranking
 }
 
 test "a filter keeps the model's facts about the items that pass" (

@@ -1,6 +1,6 @@
 import preferences { Finding, InvalidWeight, Pool, Ranking, Statement, Tally, Vote }
 import random
-import ./helpers { refusal_text }
+import ./helpers { refusal_text, scored }
 import ./models/history { History }
 import ./models/model { Person, all_pairs, expect_same, was_said }
 import ./models/panel { drawn_panel, is_weaker, shortest_circle, standing_among }
@@ -177,6 +177,26 @@ test "only an overruled finding has a circle" {
     :better("z", "a"),
   )
   expect circle_in("a > b; b > c; c > a ×2; a > d ×2; d > b ×2", said) is none
+}
+
+test "a ranking by close scores abstains on its gaps" {
+  close = scored([("a", 10), ("b", 7), ("c", 4)], within: 3)
+  pool = Pool.of_weighted([
+    Vote { ranking: close, weight: 5 },
+    Vote { ranking: ranking_of("c > b > a") },
+  ])
+  expect pool.tally("a", "b") == Tally { better: 0, worse: 1, tied: 0 }
+  expect pool.tally("a", "c") == Tally { better: 5, worse: 1, tied: 0 }
+  expect pool.ranking == ranking_of("a > c").merge(ranking_of("b"))
+  expect overruled_in(pool).sorted() == ["b > a (1)", "c > b (1)"]
+  expect pool.circle_for(:better("b", "a")).map(circle => "{circle}")
+    == "these findings go round in a circle: b > a (1), a > c (4), c > b (1)"
+}
+
+test "a pool's result carries no margin into another pool" {
+  pool = Pool.of([pool_of("a > b ×9; b > a").ranking, ranking_of("b > a")])
+  expect pool.tally("a", "b") == Tally { better: 1, worse: 1, tied: 0 }
+  expect pool.ranking == no_view_on("a b") and pool.overruled().is_empty()
 }
 
 test "a merge quotes a pool's result by its fewest statements" {

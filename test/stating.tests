@@ -67,6 +67,27 @@ test "scores rank every pair, and equal ones tie" {
   expect words.tiers() == [["melon"], ["pear"], ["fig", "yam"]] and words.ties("fig", "yam")
 }
 
+test "a tuple score goes by its first part, and breaks ties by the next" {
+  results = Map<Text, (Int, Int)>.of_pairs([
+    ("ann", (3, 1)),
+    ("bob", (3, 2)),
+    ("cat", (3, 2)),
+    ("dan", (4, -5)),
+  ])
+  league = Ranking<Text>.by_score(results.keys(), team => results[team])
+  expect league.tiers() == [["dan"], ["bob", "cat"], ["ann"]] and league.ties("bob", "cat")
+
+  by_points = Ranking<Text>.by_score(results.keys(), team => results[team].0)
+  by_goals = Ranking<Text>.by_score(results.keys(), team => results[team].1)
+  expect league == by_points.break_ties(by_goals)
+}
+
+test "text scores are compared as text, and not as numbers" {
+  marks = Map<Text, Text>.of_pairs([("a", "10"), ("b", "9"), ("c", ""), ("d", "9")])
+  ranking = Ranking<Text>.by_score(marks.keys(), name => copy marks[name])
+  expect ranking.tiers() == [["b", "d"], ["a"], ["c"]] and ranking.ties("b", "d")
+}
+
 test "each distinct item is scored once" {
   var scored = List<Int>()
   _ = Ranking<Int>.by_score([3, 1, 3, 2, 1], item => {

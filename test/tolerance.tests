@@ -73,6 +73,14 @@ test "a score that's close to two that are far apart is tied with neither" {
   expect ranking.break_ties(Ranking<Text>.of([:better("b", "a")])) == ranking
 }
 
+test "a merge can tie one of two gaps between close scores, but not both" {
+  ranking = scored([("a", 10), ("b", 7), ("c", 4)], within: 3)
+  expect ranking.merge(Ranking<Text>.of([:tied("a", "b")]))
+    == Ranking<Text>.of([:tied("a", "b"), :better("b", "c")])
+  expect refusal_text(() => ranking.merge(Ranking<Text>.of([:tied("a", "b"), :tied("b", "c")])))
+    == "the rankings contradict each other: a > c (first), c ~ b (second), b ~ a (second)"
+}
+
 test "a run of close scores keeps the ties that it can, and doesn't disturb others" {
   ranking =
     scored([("a", 11), ("b", 10), ("c", 8), ("d", 8), ("e", 5), ("f", 1), ("g", 0)], within: 3)
