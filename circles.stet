@@ -2,9 +2,7 @@
 
 part proofs/circles
 
-import ./chains {
-  is_circle, is_circle_of, is_step_of_circle, on_circle_either_way, on_circle_with_more, was_said,
-}
+import ./chains { is_circle, is_circle_of, on_circle_either_way, on_circle_with_more, was_said }
 import ./finding { Finding, is_listed, is_strongest_first }
 import ./link { links_of, node_of }
 import ./reach { is_weakest_of_circle, no_weaker_than, weakest_of_circles }

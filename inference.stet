@@ -11,8 +11,8 @@ part proofs/inference
 
 import graph { Components, Graph, UnionFind }
 import ./chains {
-  by_induction, implies, implies_by_way_of, implies_itself, implies_what_was_said, is_chain,
-  is_circle_of, mentions, was_said,
+  by_induction, implies, implies_by_way_of, implies_what_was_said, is_chain, is_circle_of, mentions,
+  was_said,
 }
 import ./numbering { fills_groups, has_member }
 import ./order { Order }

@@ -5,7 +5,7 @@ pub module
 part pooling, proofs/distance, proofs/pooling, proofs/preferences
 
 import ./chains {
-  by_induction, implies, implies_by_way_of, implies_itself, implies_strictly, implies_what_was_said,
+  by_induction, implies, implies_by_way_of, implies_strictly, implies_what_was_said,
   implies_with_more, is_circle, is_circle_of, mentions, on_circle_if_it_leads_back,
   on_circle_with_more, was_said,
 }

@@ -1,4 +1,4 @@
-import preferences { Finding, InvalidWeight, Pool, Ranking, Statement, Tally, Vote }
+import preferences { InvalidWeight, Pool, Ranking, Statement, Tally, Vote }
 import random
 import ./helpers { refusal_text, scored }
 import ./models/history { History }
