@@ -5,9 +5,9 @@ part proofs/circles
 import ./chains { is_circle, is_circle_of, on_circle_either_way, on_circle_with_more, was_said }
 import ./finding { Finding, is_listed, is_strongest_first }
 import ./link { links_of, node_of }
-import ./reach { is_weakest_of_circle, no_weaker_than, weakest_of_circles }
 import ./routes { Routes }
 import ./statement { Statement }
+import ./weakest_steps { is_weakest_of_circle, no_weaker_than, find_weakest_steps }
 
 // Preferences are set aside first, since a tie's circle can't use one that was.
 pub type Kind = preferences | ties
@@ -46,7 +46,7 @@ pub fn set_aside<T: Key + Copy + Owned>(
 
   if not findings.any(finding => kind.covers(finding)) { return copy findings }
 
-  weakest = weakest_of_circles(findings, items)
+  weakest = find_weakest_steps(findings, items)
   var kept = List<Finding<T>>()
   for at, finding in findings {
     invariant if is_sorted {

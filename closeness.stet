@@ -12,8 +12,8 @@ pub spec fn are_alike(a: Int, b: Int, scores: [Int], tolerance: Int) -> Bool {
   }
 }
 
-// Two Ints can be further apart than an Int can hold.
-fn leads(a: Int, b: Int, tolerance: Int) -> Bool { i128(a) - i128(b) > i128(tolerance) }
+// Whether a leads b by more than the tolerance. Two Ints can be further apart than an Int can hold.
+fn outscores(a: Int, b: Int, tolerance: Int) -> Bool { i128(a) - i128(b) > i128(tolerance) }
 
 // Returns how many of the sorted scores this one leads. Those are the first ones.
 pub fn count_led(score: Int, sorted: [Int], tolerance: Int) -> Size {
@@ -22,7 +22,7 @@ pub fn count_led(score: Int, sorted: [Int], tolerance: Int) -> Size {
     every at, other in sorted { (at < result) == (score - other > tolerance) }
   }
 
-  sorted.partition_point(other => leads(score, other, tolerance))
+  sorted.partition_point(other => outscores(score, other, tolerance))
 }
 
 // Where a run of sorted scores starts and ends.
@@ -36,7 +36,7 @@ fn run_close_to(score: Int, sorted: [Int], tolerance: Int) -> Run {
     }
   }
 
-  end = sorted.partition_point(other => not leads(other, score, tolerance))
+  end = sorted.partition_point(other => not outscores(other, score, tolerance))
   (count_led(score, sorted, tolerance), end)
 }
 

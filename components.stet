@@ -1,6 +1,7 @@
 // Finds the nodes that lead to each other, by Gabow's path-based search.
 //
 // The graph library has such a search, but it isn't proved, and what a pool sets aside has to be.
+// inference.stet uses the library's all the same, and says why.
 
 part proofs/components
 
@@ -33,7 +34,7 @@ type Search {
 
 // Returns a leader for each node, which two nodes share exactly when they lead to each other by the
 // end of this round.
-pub fn leaders_of(node_count: Size, links: [Link], round: Int) -> List<u32> {
+pub fn component_leaders(node_count: Size, links: [Link], round: Int) -> List<u32> {
   claim result.size == node_count
   claim every node, leader in result {
     leader < node_count and leads(links, round, node, leader) and leads(links, round, leader, node)

@@ -6,6 +6,11 @@
 //
 // The graph library's components and paths aren't proved. So what the claims here need of them is
 // checked as they're used, and a wrong one is a panic and never a wrong answer.
+//
+// components.stet has a proved search, but it only says which nodes share a component. An Order
+// also needs each component numbered above those that it beats, as the library's are. Those numbers
+// set the order of `fewest_statements`, and so can decide which circle a merge is refused with,
+// which means that another search could change what callers see.
 
 part proofs/inference
 
@@ -163,7 +168,7 @@ fn group_ties<T: Key + Copy + Owned>(
   labels = components.labels
   for each in numbered {
     if each is :better(high, low) and labels[high] == labels[low] {
-      circle = circle_through(high, low, links, numbered)
+      circle = circle_beginning_with(high, low, links, numbered)
       named = circle.map(step => step.map(node => copy nodes.key_at(node)))
       prove every at, step in circle { is_numbered(step, named[at], nodes) }
       prove every step in named { was_said(step, statements) }
@@ -171,8 +176,8 @@ fn group_ties<T: Key + Copy + Owned>(
     }
   }
 
-  leaders = leaders_of(components)
-  check_ties(labels, leaders, numbered)
+  members = one_member_of_each(components)
+  check_ties(labels, members, numbered)
   var groups = Map<T, Size>()
   for node in 0..nodes.size {
     invariant every done in 0..node { groups.get(nodes.key_at(done)) == Int(labels[done]) }
@@ -184,7 +189,7 @@ fn group_ties<T: Key + Copy + Owned>(
   }
 
   prove every group in 0..components.count { has_member(groups, group) } by {
-    prove groups.get(nodes.key_at(leaders[group])) == group
+    prove groups.get(nodes.key_at(members[group])) == group
   }
 
   prove every a: T, b: T {
@@ -200,7 +205,7 @@ fn group_ties<T: Key + Copy + Owned>(
 }
 
 // Panics unless the nodes that share a label are linked by ties.
-fn check_ties(labels: [u32], leaders: [Size], statements: [Statement<Int>]) {
+fn check_ties(labels: [u32], members: [Size], statements: [Statement<Int>]) {
   claim every a in 0..labels.size {
     every b in 0..labels.size {
       if labels[a] == labels[b] { implies(statements, a, b) }
@@ -229,27 +234,27 @@ fn check_ties(labels: [u32], leaders: [Size], statements: [Statement<Int>]) {
 
   roots = tied.labels(labels.size)
   for node, label in labels {
-    if roots[node] != roots[leaders[label]] {
+    if roots[node] != roots[members[label]] {
       panic("a component with no strict statement is linked by ties")
     }
   }
 }
 
 // Returns a node of each component.
-fn leaders_of(components: Components) -> List<Size> {
+fn one_member_of_each(components: Components) -> List<Size> {
   claim result.size == components.count
-  claim every label, leader in result {
-    leader < components.labels.size and components.labels[leader] == label
+  claim every label, member in result {
+    member < components.labels.size and components.labels[member] == label
   }
 
-  var leaders = List<Size>()
+  var members = List<Size>()
   for label in 0..components.count {
-    leader = components.members(label)[0]
-    if components.labels[leader] != label { panic("a component's members have its label") }
-    leaders.push(leader)
+    member = components.members(label)[0]
+    if components.labels[member] != label { panic("a component's members have its label") }
+    members.push(member)
   }
 
-  leaders
+  members
 }
 
 fn graph_of(node_count: Size, statements: [Statement<Int>]) -> Graph {
@@ -263,7 +268,7 @@ fn graph_of(node_count: Size, statements: [Statement<Int>]) -> Graph {
 }
 
 // Returns a shortest circle that begins with the statement that high is better than low.
-fn circle_through(
+fn circle_beginning_with(
   high: Int,
   low: Int,
   links: Graph,

@@ -20,11 +20,11 @@ import ./finding { is_listed, is_strongest_first }
 import ./inference
 import ./numbering { Numbered, fills_groups, has_member, number_in_order }
 import ./order { Order, Pair, compare_pairs, has_every_depth, no_group }
-import ./reach { is_weakest_of_circle, no_weaker_than }
 import ./routes { Routes }
 import ./statement
 import ./tally { Tallies }
 import ./verdict { Rule }
+import ./weakest_steps { is_weakest_of_circle, no_weaker_than }
 
 // `:better(a, b)` says that a is strictly preferred to b, and `:tied(a, b)` that they're equally
 // good.
@@ -480,18 +480,18 @@ pub spec fn Ranking.items_with(self, other: Ranking<T>) -> [T] {
 
 // Returns how many items each pair of a group of this ranking and a group of the other has.
 fn Ranking.count_places(self, other: Ranking<T>) -> Map<Pair, Int> {
-  claim is_tally(result, @places(other, @items_with(other)))
+  claim counts_each_place(result, @places(other, @items_with(other)))
 
   var counts = Map<Pair, Int>()
   for item, group in @groups {
-    invariant is_tally(counts, @places(other, @items()[..@size() - _rest.size()]))
+    invariant counts_each_place(counts, @places(other, @items()[..@size() - _rest.size()]))
 
     counts.increment((group, other.group_of(item)))
   }
 
   spec var counted: [T] = @items()
   for item, group in other.groups {
-    invariant is_tally(counts, @places(other, counted))
+    invariant counts_each_place(counts, @places(other, counted))
     invariant counted
       == @items() + other.items()[..other.size() - _rest.size()].filter(key => not @has(key))
 

@@ -8,11 +8,11 @@ import ./link { Link }
 data Exit { to: u32, id: u32 }
 
 // The links of each node in order of their ids, with a list for the strict ones and one for the
-// rest, where `place_of` says.
+// rest, where `slot_of` says.
 type Exits = List<List<Exit>>
 
-// Each node has two places, one for what's strict and one for what isn't.
-fn place_of(node: u32, is_strict: Bool) -> Size { 2 * Int(node) + Int(is_strict) }
+// Each node has two slots, one for what's strict and one for what isn't.
+fn slot_of(node: u32, is_strict: Bool) -> Size { 2 * Int(node) + Int(is_strict) }
 
 pub type Routes { forward: Exits, backward: Exits }
 
@@ -26,14 +26,14 @@ pub fn Routes.of(node_count: Size, links: [Link]) -> Routes {
 
 fn exits_of(node_count: Size, links: [Link], ends: fn(Link) -> (u32, u32)) -> Exits {
   var counts = List<Size>.filled(2 * node_count, 0)
-  for link in links { counts[place_of(ends(link).0, link.is_strict)] += 1 }
+  for link in links { counts[slot_of(ends(link).0, link.is_strict)] += 1 }
 
   var exits = List.filled(counts.size, List<Exit>())
-  for place, count in counts { exits[place].reserve(count) }
+  for slot, count in counts { exits[slot].reserve(count) }
 
   for link in links {
     (from, to) = ends(link)
-    exits[place_of(from, link.is_strict)].push(Exit { to, id: link.id })
+    exits[slot_of(from, link.is_strict)].push(Exit { to, id: link.id })
   }
 
   exits
@@ -65,7 +65,7 @@ type Side { visits: List<Visit>, edge: Size, seen: BitSet }
 
 fn Side.at(node: u32, is_strict: Bool) -> Side {
   start = Visit { node, is_strict, id: 0, earlier: 0 }
-  Side { visits: [start], edge: 0, seen: BitSet.of([place_of(node, is_strict)]) }
+  Side { visits: [start], edge: 0, seen: BitSet.of([slot_of(node, is_strict)]) }
 }
 
 fn Side.edge_size(self) -> Int { @visits.size - @edge }
@@ -79,9 +79,9 @@ fn Side.advance(edit self, exits: Exits, end: Size, other: Side) -> (List<u32>, 
   for by_strict in [true, false] {
     for earlier in first..last {
       is_strict = by_strict or @visits[earlier].is_strict
-      for exit in exits[place_of(@visits[earlier].node, by_strict)] {
+      for exit in exits[slot_of(@visits[earlier].node, by_strict)] {
         if exit.id >= end { break }
-        if not @seen.add(place_of(exit.to, is_strict)) { continue }
+        if not @seen.add(slot_of(exit.to, is_strict)) { continue }
 
         @visits.push(Visit { node: exit.to, is_strict, id: exit.id, earlier })
         if other.meeting_at(exit.to, is_strict) is some(met) {
@@ -96,7 +96,7 @@ fn Side.advance(edit self, exits: Exits, end: Size, other: Side) -> (List<u32>, 
 
 // Returns the nearest visit to the node that would make a whole way with a strict link.
 fn Side.meeting_at(self, node: u32, is_strict: Bool) -> Size? {
-  if not (@seen.has(place_of(node, true)) or (is_strict and @seen.has(place_of(node, false)))) {
+  if not (@seen.has(slot_of(node, true)) or (is_strict and @seen.has(slot_of(node, false)))) {
     return none
   }
 

@@ -87,8 +87,8 @@ pub proof fn no_circle_remains<T: Key + Copy>(findings: [Finding<T>], circle: [S
       }
 
       prove every each in remaining { standing.has(each) and findings.has(each) }
-      weakest_of_circle(weakest, circle, remaining, standing)
-      weakest_of_circle(weakest, circle, remaining, findings)
+      circle_shows_weakest(weakest, circle, remaining, standing)
+      circle_shows_weakest(weakest, circle, remaining, findings)
     }
   }
 }
@@ -115,7 +115,8 @@ proof fn last_is_weakest<T: Key + Copy>(
   }
 }
 
-proof fn weakest_of_circle<T: Key + Copy>(
+// One circle in which no step is weaker is enough to meet the definition, `is_weakest_of_circle`.
+proof fn circle_shows_weakest<T: Key + Copy>(
   weakest: Finding<T>,
   circle: [Statement<T>],
   some_of: [Finding<T>],

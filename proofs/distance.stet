@@ -10,7 +10,7 @@ spec fn Ranking.places(self, other: Ranking<T>, items: [T]) -> [Pair] {
   items.map(item => @place_of(other, item))
 }
 
-spec fn is_tally(counts: Map<Pair, Int>, places: [Pair]) -> Bool {
+spec fn counts_each_place(counts: Map<Pair, Int>, places: [Pair]) -> Bool {
   every place: Pair { (counts.get(place) else 0) == places.count_of(place) }
 }
 
@@ -48,8 +48,8 @@ proof fn sum_by_count(entries: [MapEntry<Pair, Int>], places: [Pair], f: fn(Pair
   }
 }
 
-proof fn sum_by_tally(counts: Map<Pair, Int>, places: [Pair], f: fn(Pair) -> Int) {
-  require is_tally(counts, places)
+proof fn sum_by_counted_places(counts: Map<Pair, Int>, places: [Pair], f: fn(Pair) -> Int) {
+  require counts_each_place(counts, places)
 
   claim counts.entry_list().sum(entry => entry.value * f(entry.key)) == places.sum(f)
 
@@ -64,7 +64,7 @@ proof fn counts_add_up<T: Key + Copy + Owned>(
   spec items = first.items_with(second)
   spec entries = counts.entry_list()
 
-  require is_tally(counts, first.places(second, items))
+  require counts_each_place(counts, first.places(second, items))
 
   claim entries.sum(
     entry => entry.value * differences(first.order, second.order, entry.key, entries)
@@ -99,12 +99,12 @@ proof fn sum_by_places<T: Key + Copy + Owned>(
   items: [T],
   f: fn(Pair) -> Int,
 ) {
-  require is_tally(counts, first.places(second, items))
+  require counts_each_place(counts, first.places(second, items))
 
   claim counts.entry_list().sum(entry => entry.value * f(entry.key))
     == items.sum(item => f(first.place_of(second, item)))
 
-  sum_by_tally(counts, first.places(second, items), f)
+  sum_by_counted_places(counts, first.places(second, items), f)
 }
 
 proof fn count_by_places<T: Key + Copy + Owned>(

@@ -1,6 +1,6 @@
 // Why each half of the rounds has the same circles without the other's links.
 
-part of reach
+part of weakest_steps
 
 // Whether a link with this id, from round `first` on, is on a circle by the end of its own round.
 spec fn has_circled(links: [Link], first: Int, id: Int) -> Bool {
@@ -9,7 +9,7 @@ spec fn has_circled(links: [Link], first: Int, id: Int) -> Bool {
   }
 }
 
-spec fn are_leaders(leaders: [u32], links: [Link], round: Int) -> Bool {
+spec fn are_component_leaders(leaders: [u32], links: [Link], round: Int) -> Bool {
   (every node, leader in leaders {
     leader < leaders.size
       and leads(links, round, node, leader)
@@ -40,7 +40,7 @@ spec fn are_circled(circled: BitSet, leaders: [u32], links: [Link], round: Int) 
 }
 
 proof fn circled_are_on_circles(circled: BitSet, leaders: [u32], links: [Link], round: Int) {
-  require are_leaders(leaders, links, round), are_circled(circled, leaders, links, round)
+  require are_component_leaders(leaders, links, round), are_circled(circled, leaders, links, round)
 
   claim every node, leader in leaders {
     circled.has(leader) == leads_strictly(links, round, node, node)
@@ -50,7 +50,7 @@ proof fn circled_are_on_circles(circled: BitSet, leaders: [u32], links: [Link], 
 }
 
 spec fn Tangles.are_those_of(self, links: [Link], round: Int) -> Bool {
-  are_leaders(@leaders, links, round) and every node, leader in @leaders {
+  are_component_leaders(@leaders, links, round) and every node, leader in @leaders {
     @circled.has(leader) == leads_strictly(links, round, node, node)
   }
 }

@@ -1,6 +1,6 @@
 import bitset { BitSet }
 import /finding { Finding }
-import /reach { weakest_of_circles }
+import /weakest_steps { find_weakest_steps }
 import /statement { Statement }
 
 type Item = Int where 0 <= it <= 5
@@ -9,7 +9,7 @@ data Drawn { statement: Statement<Item>, margin: Margin }
 type Findings = List<Drawn> where it.size <= 16
 
 fn weakest_of(findings: [Finding<Item>]) -> BitSet {
-  weakest_of_circles(findings, Set<Item>.of([5, 4, 3, 2, 1, 0]))
+  find_weakest_steps(findings, Set<Item>.of([5, 4, 3, 2, 1, 0]))
 }
 
 // Each statement is stronger than the next.

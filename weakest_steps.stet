@@ -5,14 +5,14 @@
 // middle round. It shows which links matter to the earlier rounds and which to the later, and none
 // matters to both. So each link is in one search for each time that the rounds can be halved.
 
-part proofs/reach
+part proofs/weakest_steps
 
 import bitset { BitSet }
 import ./chains {
   by_induction, implies, implies_is_transitive, implies_strictly, is_step_of_circle,
   on_circle_if_it_leads_back,
 }
-import ./components { leaders_of }
+import ./components { component_leaders }
 import ./finding { Finding, is_strongest_first }
 import ./link {
   Link, along_links, has_rounds_of, is_circled, leads, leads_is_transitive, leads_strictly,
@@ -38,7 +38,7 @@ pub spec fn is_weakest_of_circle<T: Key + Copy>(
 
 // Returns the positions of the findings that are the weakest step of a circle. They have to come
 // strongest first, and be about these items.
-pub fn weakest_of_circles<T: Key + Copy + Owned>(findings: [Finding<T>], items: Set<T>) -> BitSet {
+pub fn find_weakest_steps<T: Key + Copy + Owned>(findings: [Finding<T>], items: Set<T>) -> BitSet {
   claim if is_strongest_first(findings) {
     every at, finding in findings { result.has(at) == is_weakest_of_circle(finding, findings) }
   }
@@ -125,7 +125,7 @@ data Tangles { leaders: List<u32>, circled: BitSet }
 fn Tangles.of(node_count: Size, links: [Link], round: Int) -> Tangles {
   claim result.are_those_of(links, round)
 
-  leaders = leaders_of(node_count, links, round)
+  leaders = component_leaders(node_count, links, round)
   var circled = BitSet.new()
   for link in links {
     if link.round <= round and link.is_strict and leaders[link.from] == leaders[link.to] {
