@@ -21,24 +21,10 @@ InvalidWeight is Shown {
 pub type Pool<T: Key + Copy + Owned> {
   // It holds the findings that weren't set aside, and all that follows from them.
   pub readonly ranking: Ranking<T>,
-  tallies: Tallies<T>,
-  // Every finding, strongest first.
-  findings: List<Finding<T>>,
-  // The same, less the preferences that were set aside. A tie's circle is made of these.
-  standing: List<Finding<T>>,
-  // The ways through each of those lists, for `circle_for` to search.
-  routes: Routes,
-  standing_routes: Routes,
+  account: Account<T>,
 }
-  claim @tallies.are_summed_up_by(@findings) and is_strongest_first(@findings)
-  claim @standing == standing_among(@findings)
-  claim @ranking.holds_all(remaining_among(@findings))
-    and @ranking.follows_from(remaining_among(@findings))
-
-// The statements of the findings that aren't set aside.
-spec fn remaining_among<T: Key + Copy>(findings: [Finding<T>]) -> [Statement<T>] {
-  without_weak_ties(standing_among(findings)).map(each => each.statement)
-}
+  claim @ranking.holds_all(remaining_among(@all_findings()))
+    and @ranking.follows_from(remaining_among(@all_findings()))
 
 // Whether the pool has just the items of these votes, and its tallies add up their weights.
 pub spec fn Pool.counts(self, votes: [Vote<T>]) -> Bool {
@@ -86,30 +72,21 @@ pub fn Pool.of_weighted(votes: [Vote<T>]) -> Pool<T> fails InvalidWeight {
 fn pooled<T: Key + Copy + Owned>(votes: [Vote<T>]) -> Pool<T> {
   claim result.counts(votes)
 
-  tallies = tallies_of(votes)
-  findings = tallies.findings()
-  standing = set_aside(:preferences, findings, tallies.items)
-  remaining = set_aside(:ties, standing, tallies.items).map(each => each.statement)
-
-  items = tallies.items.keys()
-  inference.Inferred { groups, order } = inference.infer(items, remaining) catch refusal {
+  (account, remaining) = settle(tallies_of(votes))
+  items = account.tallies.items
+  inference.Inferred { groups, order } = inference.infer(items.keys(), remaining) catch refusal {
     // So this panic is never reached.
-    prove false by { no_circle_remains(findings, refusal.circle) }
+    prove false by { no_circle_remains(account.findings(), refusal.circle) }
     panic("every circle has lost its weakest step")
   }
 
   // No finding brings in an item.
-  prove every said in remaining {
-    tallies.items.has(said.left()) and tallies.items.has(said.right())
-  }
+  prove every said in remaining { items.has(said.left()) and items.has(said.right()) }
 
-  prove every item: T { groups.has(item) == tallies.items.has(item) }
-
-  routes = routes_of(findings, standing.size, tallies.items)
-  standing_routes = routes_of(standing, remaining.size, tallies.items)
+  prove every item: T { groups.has(item) == items.has(item) }
 
   // Nobody stated the findings, so a later refusal quotes the result by its fewest statements.
-  Pool { ranking: Ranking { groups, order }, tallies, findings, standing, routes, standing_routes }
+  Pool { ranking: Ranking { groups, order }, account }
 }
 
 fn tallies_of<T: Key + Copy + Owned>(votes: [Vote<T>]) -> Tallies<T> {
@@ -137,10 +114,10 @@ fn tallies_of<T: Key + Copy + Owned>(votes: [Vote<T>]) -> Tallies<T> {
 
 // Returns the weights of the rankings that prefer a, that prefer b and that tie them, or none
 // unless a and b are two different items of the pool.
-pub fn Pool.tally(self, a: T, b: T) -> Tally? { @tallies.get(a, b) }
+pub fn Pool.tally(self, a: T, b: T) -> Tally? { @account.tallies.get(a, b) }
 
 // The finding of each pair that has one, with each tie one way round.
-pub spec fn Pool.all_findings(self) -> [Finding<T>] { @findings }
+pub spec fn Pool.all_findings(self) -> [Finding<T>] { @account.findings() }
 
 // Returns the findings that the pool's ranking doesn't hold, strongest first.
 pub fn Pool.overruled(self) -> List<Finding<T>> {
@@ -151,13 +128,13 @@ pub fn Pool.overruled(self) -> List<Finding<T>> {
   claim is_strongest_first(result)
   claim every each in result { is_weakest_of_circle(each, @all_findings()) }
 
-  prove every each in @findings {
-    @ranking.holds(each.statement) or is_weakest_of_circle(each, @findings)
+  prove every each in @all_findings() {
+    @ranking.holds(each.statement) or is_weakest_of_circle(each, @all_findings())
   } by {
     held_unless_weakest(self, each)
   }
 
-  @findings.filter(each => not @ranking.holds(each.statement))
+  @account.findings().filter(each => not @ranking.holds(each.statement))
 }
 
 // Returns a shortest circle that set a finding aside, or none unless this is the statement of an
@@ -178,11 +155,7 @@ pub fn Pool.circle_for(self, said: Statement<T>) -> Circle<T>? {
   }
 
   if @ranking.holds(said) { return none }
-  weakest = try @tallies.finding_that_says(said)
-  prove is_listed(weakest, @findings)
-  if weakest.is_preference() {
-    circle_through(weakest, @findings, @routes, @tallies.items)
-  } else {
-    circle_through(weakest, @standing, @standing_routes, @tallies.items)
-  }
+  weakest = try @account.tallies.finding_that_says(said)
+  prove is_listed(weakest, @all_findings())
+  @account.circle_through(weakest)
 }

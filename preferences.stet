@@ -4,15 +4,13 @@ pub module
 
 part pooling, proofs/distance, proofs/pooling, proofs/preferences
 
+import ./account { Account, remaining_among, settle }
 import ./chains {
   by_induction, implies, implies_by_way_of, implies_strictly, implies_what_was_said,
   implies_with_more, is_circle, is_circle_of, mentions, on_circle_if_it_leads_back,
   on_circle_with_more, was_said,
 }
-import ./circles {
-  circle_through, no_circle_remains, routes_of, same_are_set_aside, set_aside, standing_among,
-  without_weak_ties,
-}
+import ./circles { no_circle_remains, same_are_set_aside, standing_among, without_weak_ties }
 import ./closeness { are_alike, count_led, is_close, level_ties }
 import ./conflict
 import ./differences { count_differences, differences, differs }
@@ -20,7 +18,6 @@ import ./finding { is_listed, is_strongest_first }
 import ./inference
 import ./numbering { Numbered, fills_groups, has_member, number_in_order }
 import ./order { Order, Pair, compare_pairs, has_every_depth, no_group }
-import ./routes { Routes }
 import ./statement
 import ./tally { Tallies }
 import ./verdict { Rule }

@@ -2,18 +2,20 @@
 
 part of preferences
 
-proof fn held_unless_weakest<T: Key + Copy + Owned>(pool: Pool<T>, found: Finding<T>) {
-  require pool.findings.has(found)
+spec fn Pool.standing(self) -> [Finding<T>] { standing_among(@all_findings()) }
 
-  claim pool.ranking.holds(found.statement) or is_weakest_of_circle(found, pool.findings)
+proof fn held_unless_weakest<T: Key + Copy + Owned>(pool: Pool<T>, found: Finding<T>) {
+  require pool.all_findings().has(found)
+
+  claim pool.ranking.holds(found.statement) or is_weakest_of_circle(found, pool.all_findings())
 
   on_circle_with_more(
     found.statement,
-    no_weaker_than(found, pool.standing),
-    no_weaker_than(found, pool.findings),
+    no_weaker_than(found, pool.standing()),
+    no_weaker_than(found, pool.all_findings()),
   )
-  if not is_weakest_of_circle(found, pool.findings) {
-    prove pool.standing.has(found) and without_weak_ties(pool.standing).has(found)
+  if not is_weakest_of_circle(found, pool.all_findings()) {
+    prove pool.standing().has(found) and without_weak_ties(pool.standing()).has(found)
   }
 }
 
@@ -23,9 +25,9 @@ proof fn held_unless_disputed<T: Key + Copy + Owned>(
   found: Finding<T>,
   witness: Ranking<T>,
 ) {
-  spec usable = no_weaker_than(found, pool.findings)
+  spec usable = no_weaker_than(found, pool.all_findings())
 
-  require pool.findings.has(found), witness.holds_all(usable)
+  require pool.all_findings().has(found), witness.holds_all(usable)
 
   claim pool.ranking.holds(found.statement)
 
@@ -77,11 +79,11 @@ proof fn margin_is_within_support<T: Key + Copy + Owned>(
   votes: [Vote<T>],
   found: Finding<T>,
 ) {
-  require pool.counts(votes), are_positive(votes), pool.findings.has(found)
+  require pool.counts(votes), are_positive(votes), pool.all_findings().has(found)
 
   claim 0 < found.margin <= support(votes, found.statement)
 
-  prove pool.tallies.finds(found)
+  prove pool.account.tallies.finds(found)
 }
 
 // If some vote holds a statement about two items, and none prefers against it, then it's found.
@@ -99,7 +101,7 @@ proof fn unopposed_is_found<T: Key + Copy + Owned>(
     not vote.ranking.prefers(b, a) and (said is :better(_, _) or not vote.ranking.prefers(a, b))
   }
 
-  claim any found in pool.findings {
+  claim any found in pool.all_findings() {
     was_said(said, [found.statement]) and found.margin == support(votes, said)
   }
 
@@ -114,8 +116,8 @@ proof fn unopposed_is_found<T: Key + Copy + Owned>(
       margin: if said is :better(_, _) { weights.better } else { weights.tied },
     }
 
-    prove pool.tallies.finds(found)
-    prove is_listed(found, pool.findings)
+    prove pool.account.tallies.finds(found)
+    prove is_listed(found, pool.all_findings())
   }
 }
 
@@ -136,14 +138,14 @@ internal proof fn unanimous_is_held<T: Key + Copy + Owned>(
     support_is_bounded(votes, said)
 
     // Only a unanimous finding is as strong as this one.
-    prove every other in pool.findings {
+    prove every other in pool.all_findings() {
       if other.margin >= support(votes, said) { first.holds(other.statement) }
     } by {
       margin_is_within_support(pool, votes, other)
       support_is_bounded(votes, other.statement)
     }
 
-    prove every found in pool.findings {
+    prove every found in pool.all_findings() {
       if found.margin == support(votes, said) { pool.ranking.holds(found.statement) }
     } by {
       held_unless_disputed(pool, found, first)
@@ -159,7 +161,7 @@ internal proof fn remaining_are_found<T: Key + Copy + Owned>(pool: Pool<T>) {
   prove every a: T, b: T {
     if pool.ranking.is_at_least(a, b) { implies(said, a, b) }
   } by {
-    implies_with_more(remaining_among(pool.findings), said, a, b)
+    implies_with_more(remaining_among(pool.all_findings()), said, a, b)
   }
 }
 
@@ -174,13 +176,13 @@ internal proof fn reconciled_are_held<T: Key + Copy + Owned>(
   claim witness.includes(pool.ranking)
   claim every vote in votes { pool.ranking.includes(vote.ranking) }
 
-  prove every found in pool.findings { witness.holds(found.statement) } by {
+  prove every found in pool.all_findings() { witness.holds(found.statement) } by {
     margin_is_within_support(pool, votes, found)
     support_is_bounded(votes, found.statement)
   }
 
-  includes_what_follows(witness, pool.ranking, remaining_among(pool.findings))
-  prove every found in pool.findings { pool.ranking.holds(found.statement) } by {
+  includes_what_follows(witness, pool.ranking, remaining_among(pool.all_findings()))
+  prove every found in pool.all_findings() { pool.ranking.holds(found.statement) } by {
     held_unless_disputed(pool, found, witness)
   }
 
@@ -237,17 +239,19 @@ internal proof fn reordered_is_included<T: Key + Copy + Owned>(
   claim other.ranking.includes(pool.ranking)
 
   same_tallies(pool, votes, other, reordered)
-  prove every found: Finding<T> { pool.tallies.finds(found) == other.tallies.finds(found) } by {
+  prove every found: Finding<T> {
+    pool.account.tallies.finds(found) == other.account.tallies.finds(found)
+  } by {
     prove pool.tally(found.statement.left(), found.statement.right())
       == other.tally(found.statement.left(), found.statement.right())
   }
 
-  same_are_set_aside(pool.findings, other.findings)
-  same_are_set_aside(other.findings, pool.findings)
-  same_are_set_aside(pool.standing, other.standing)
-  prove every said in remaining_among(pool.findings) {
-    was_said(said, remaining_among(other.findings))
+  same_are_set_aside(pool.all_findings(), other.all_findings())
+  same_are_set_aside(other.all_findings(), pool.all_findings())
+  same_are_set_aside(pool.standing(), other.standing())
+  prove every said in remaining_among(pool.all_findings()) {
+    was_said(said, remaining_among(other.all_findings()))
   }
 
-  includes_what_follows(other.ranking, pool.ranking, remaining_among(pool.findings))
+  includes_what_follows(other.ranking, pool.ranking, remaining_among(pool.all_findings()))
 }

@@ -109,6 +109,12 @@ test "items can be records" {
   expect Pool.of([ranking, Ranking<Talk>.of([:tied(brief, long)])]).ranking == ranking
 }
 
+const constant_pool = Pool<Text>.of([ranking_of("a > b"), ranking_of("b > c"), ranking_of("c > a")])
+
+test "a pool can be a constant" {
+  expect constant_pool.circle_for(:better("a", "b")).map(circle => circle.steps.size) == 3
+}
+
 test "no rankings give an empty one" {
   pool = Pool<Text>.of([])
   expect pool.ranking.size() == 0 and pool.overruled().is_empty() and pool.tally("a", "b") is none
