@@ -3,6 +3,7 @@
 import ./chains { was_said }
 import ./finding { Finding, is_listed, is_strongest_first }
 import ./order { Order }
+import ./partners { Entry, Partners }
 import ./statement { Statement }
 import ./verdict { Verdict }
 
@@ -160,6 +161,7 @@ pub spec fn verdict_of<T: Key>(groups: Map<T, Size>, order: Order, a: T, b: T) -
   order.compare(try groups.get(a), try groups.get(b))
 }
 
+// Counts the verdict on each pair of the items. `groups_at` has the group of each one's position.
 fn count_pairs(edit counts: Counts, groups_at: Map<Size, Size>, order: Order, weight: Int) {
   claim every pair, _ in counts {
     (old counts).has(pair) or (pair.0 < pair.1 and groups_at.has(pair.1))
@@ -172,11 +174,7 @@ fn count_pairs(edit counts: Counts, groups_at: Map<Size, Size>, order: Order, we
     }
   }
 
-  // Trying every pair is quickest, unless few of them have a preference.
-  entries = groups_at.map((at, group) => (at, group))
-  views = entries.sum(entry => 1 + order.count_beaten(entry.1))
-  is_sparse = views < entries.size * entries.size / 32
-  comparable = if is_sparse { comparable_with_each(entries, order) } else { List<List<Entry>>() }
+  partners = Partners.of(groups_at.map((at, group) => (at, group)), order)
   for first, first_group in groups_at {
     invariant every pair, _ in counts {
       (old counts).has(pair) or (pair.0 < pair.1 and groups_at.has(pair.1))
@@ -190,7 +188,7 @@ fn count_pairs(edit counts: Counts, groups_at: Map<Size, Size>, order: Order, we
       )
     }
 
-    seconds = if is_sparse { comparable[first_group][..] } else { entries[..] }
+    seconds = partners.of_group(first_group)
     prove seconds.all_distinct(entry => entry.0)
     prove every entry in seconds { groups_at.get(entry.0) == entry.1 }
 
@@ -236,40 +234,4 @@ spec fn are_counted(
           .is_after(tally_at(before, first.0, second.0), order.compare(first.1, second.1), weight)
       }
     }
-}
-
-// An item's position, and its group in one ranking.
-type Entry = (Size, Size)
-
-// Returns, for each group, the entries that aren't incomparable with it.
-fn comparable_with_each(entries: [Entry], order: Order) -> List<List<Entry>> {
-  claim result.size == order.size()
-  claim every group, listed in result {
-    listed == entries.filter(entry => order.compare(group, entry.1) != :incomparable)
-  }
-
-  rivals = order.rivals()
-  var comparable = List.filled(order.size(), List<Entry>())
-  for at, entry in entries {
-    invariant every group, listed in comparable {
-      listed == entries[..at].filter(done => order.compare(group, done.1) != :incomparable)
-    }
-
-    spec before = comparable
-    comparable[entry.1].push(entry)
-    for count, rival in rivals[entry.1] {
-      invariant every group, listed in comparable {
-        listed
-          == if group == entry.1 or rivals[entry.1][..count].has(group) {
-            before[group] + [entry]
-          } else {
-            before[group]
-          }
-      }
-
-      comparable[rival].push(entry)
-    }
-  }
-
-  comparable
 }
