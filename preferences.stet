@@ -7,7 +7,7 @@ pub module
 
 part ranking/making, ranking/listing, ranking/fewest_statements, ranking/distance
 part ranking/combining, ranking/places, ranking/merging, ranking/stacking, pooling
-part proofs/distance, proofs/pooling, proofs/preferences
+part proofs/distance, proofs/fewest_statements, proofs/pooling, proofs/preferences
 
 import ./account { Account, remaining_among, settle }
 import ./chains {

@@ -9,65 +9,56 @@ pub fn Ranking.fewest_statements(self) -> List<Statement<T>> {
   claim @holds_all(result) and @follows_from(result)
   claim every at in 0..result.size { not @follows_from(result.without(at)) }
 
-  // The first item of each group stands for all of it.
-  var leaders = Map<Size, T>(), statements = List<Statement<T>>()
-  for item, group in @groups {
-    invariant @are_leaders(leaders) and @are_all_needed(statements, leaders)
-    invariant every key: T {
-      if @has(key) and not _rest.has(key) { @is_led(key, statements, leaders) }
-    }
+  // The first item of each group is its leader, and stands for all of it.
+  (leaders, ties) = @ties_to_leaders()
+  statements = @with_preferences(ties, leaders)
+  proof are_fewest(self, statements, leaders)
+  statements
+}
 
-    invariant every _, leader in leaders { not _rest.has(leader) }
-    invariant every said in statements { said is :tied(_, key) and not _rest.has(key) }
+// Returns each group's leader, and a statement that ties each other item to its own.
+fn Ranking.ties_to_leaders(self) -> (Map<Size, T>, List<Statement<T>>) {
+  claim @has_just_the_ties(result.1, result.0)
+
+  var leaders = Map<Size, T>(), ties = List<Statement<T>>()
+  for item, group in @groups {
+    invariant @has_ties_so_far(ties, leaders, _rest)
 
     if leaders.get(group) is some(leader) {
-      statements.push(:tied(leader, item))
+      ties.push(:tied(leader, item))
     } else {
       leaders[group] = item
     }
   }
 
-  prove every group in 0..@order.size() { leaders.has(group) } by {
-    prove has_member(@groups, group)
-  }
+  proof every_group_is_led(self, ties, leaders)
+  (leaders, ties)
+}
 
+// Adds that each group's leader is better than those of the groups just below it.
+fn Ranking.with_preferences(
+  self,
+  take ties: List<Statement<T>>,
+  leaders: Map<Size, T>,
+) -> List<Statement<T>> {
+  spec is_ready = @has_just_the_ties(old ties, leaders)
+
+  claim if is_ready { @has_just_what_is_needed(result, leaders) }
+
+  var statements = ties
   for group, leader in leaders {
-    invariant @are_all_needed(statements, leaders)
-    invariant every key: T {
-      if @has(key) { @is_led(key, statements, leaders) }
-    }
-
-    invariant every done, _ in leaders {
-      _rest.has(done) or @is_linked_down(done, statements, leaders)
-    }
-
-    invariant every said in statements {
-      if said is :better(key, _) { not _rest.has(@group_of(key)) }
-    }
+    invariant if is_ready { @has_preferences_so_far(statements, leaders, _rest) }
 
     spec before = statements
     nearest = @order.just_below(group)
     for at, next in nearest {
-      invariant statements.size == before.size + at and statements[..before.size] == before
-      invariant every done in 0..at {
-        statements[before.size + done] == :better(leader, leaders[nearest[done]])
-      }
+      invariant puts_above(leader, nearest[..at], leaders, before, statements)
 
       follower = leaders.get(next) else panic("every group has an item")
       statements.push(:better(leader, follower))
     }
 
-    prove every said in before { statements.has(said) }
-    prove every i in before.size..statements.size {
-      statements[i] == :better(leader, leaders[nearest[i - before.size]])
-    }
-
-    prove every next in nearest { statements.has(:better(leader, leaders[next])) }
-  }
-
-  proof leaders_imply_all(self, statements, leaders)
-  prove every at in 0..statements.size { not @follows_from(statements.without(at)) } by {
-    cannot_be_spared(self, statements, leaders, at)
+    proof none_are_lost(leader, nearest, leaders, before, statements)
   }
 
   statements
