@@ -19,9 +19,9 @@ pub type Partners =
 const pairs_per_preference = 32
 
 pub fn Partners.of(take entries: List<Entry>, order: Order) -> Partners {
-  claim every group in 0..order.size() {
-    result.of_group(group) == old entries
-      or result.of_group(group) == comparable_with(group, old entries, order)
+  claim match result {
+    :all(listed) => listed == old entries
+    :comparable(lists) => are_comparable_with_each(lists, old entries, order)
   }
 
   // This estimates the work of making the lists. An entry goes on its own group's, and on that of
@@ -41,14 +41,15 @@ pub fn Partners.of_group(self, group: Size) -> [Entry] {
   }
 }
 
-pub spec fn comparable_with(group: Size, entries: [Entry], order: Order) -> [Entry] {
-  entries.filter(entry => order.compare(group, entry.1) != :incomparable)
+pub spec fn are_comparable_with_each(lists: [List<Entry>], entries: [Entry], order: Order) -> Bool {
+  lists.size == order.size() and every group, listed in lists {
+    listed == entries.filter(entry => order.compare(group, entry.1) != :incomparable)
+  }
 }
 
 // Returns, for each group, the entries that aren't incomparable with it.
 fn comparable_with_each(entries: [Entry], order: Order) -> List<List<Entry>> {
-  claim result.size == order.size()
-  claim every group, listed in result { listed == comparable_with(group, entries, order) }
+  claim are_comparable_with_each(result, entries, order)
 
   rivals = order.rivals()
   var comparable = List.filled(order.size(), List<Entry>())

@@ -174,7 +174,9 @@ fn count_pairs(edit counts: Counts, groups_at: Map<Size, Size>, order: Order, we
     }
   }
 
-  partners = Partners.of(groups_at.map((at, group) => (at, group)), order)
+  entries = groups_at.map((at, group) => (at, group))
+  prove entries.all_distinct(entry => entry.0)
+  partners = Partners.of(entries, order)
   for first, first_group in groups_at {
     invariant every pair, _ in counts {
       (old counts).has(pair) or (pair.0 < pair.1 and groups_at.has(pair.1))
