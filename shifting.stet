@@ -24,7 +24,6 @@ pub fn raised(set: BitSet, offset: Size) -> BitSet {
 
   if words.last() is some(last) { moved[skipped + words.size] = shifted(0, last, shift) }
 
-  prove every k in 0..moved.size { moved[k] == raised_word(words, k - skipped, shift) }
   prove every b: Int {
     set.has(b) == (b >= 0 and has_bit(word_at(words, b / 64), b % 64))
   }
@@ -49,14 +48,6 @@ fn shifted(word: u64, before: u64, shift: Int) -> u64 {
 // A set's words, as if all the bits before them were set.
 spec fn word_at(words: [u64], at: Int) -> u64 {
   if at < 0 { u64.max_value() } else { words.get(at) else 0 }
-}
-
-spec fn raised_word(words: [u64], at: Int, shift: Int) -> u64 {
-  if at < 0 or not (0 <= shift < 64) {
-    u64.max_value()
-  } else {
-    shifted(word_at(words, at), word_at(words, at - 1), shift)
-  }
 }
 
 spec fn has_bit(word: u64, bit: Int) -> Bool { 0 <= bit < 64 and ((word >> bit) & 1) == 1 }

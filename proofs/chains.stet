@@ -165,8 +165,6 @@ proof fn circle_leads_back<T: Key + Copy>(chain: Chain<T>, statements: [Statemen
   if at > 0 {
     implied_by(Chain<T> { steps: steps[1..at] }, statements, steps[0].right(), steps[at].left())
   }
-
-  prove statements.has(steps[0])
 }
 
 proof fn chains_make_circle<T: Key + Copy>(
@@ -217,6 +215,7 @@ pub proof fn on_circle_with_more<T: Key + Copy>(
 
   claim if is_step_of_circle(said, fewer) { is_step_of_circle(said, more) }
 
+  // The same circle will do.
   prove every chain: Chain<T> {
     if is_circle_of(chain.steps, fewer) and chain.steps.has(said) { is_step_of_circle(said, more) }
   }

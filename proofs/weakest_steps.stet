@@ -287,7 +287,6 @@ proof fn shrinking_keeps_circles(
       start = tangles.leader_of(strict.to)
 
       leaves_strictly(later, round, start, shrunk.from)
-      prove later.has(shrunk) and leads(later, round, shrunk.to, start)
     }
   }
 }
